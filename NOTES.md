@@ -1,0 +1,18 @@
+# Notes
+
+## Open questions
+- **How much room does a swing need?** The spec only says "when there is room". This program uses
+  the usual sliding-square model: a module goes around the corner without turning, so it needs just
+  the square at that corner and the square where it lands. A module that turned as it swung would
+  need more.
+- **Does it matter where the target is drawn?** Here it does. Both drawings are on one grid, with
+  their first characters in the same square, and "exactly match" includes the position. The robot
+  travels if it has to.
+
+## Rules that must always hold
+1. The modules that stay still are one piece during every move. Touching at a corner doesn't count.
+2. Every move is one module's slide along two neighbors, or its swing around one neighbor's corner.
+3. No module passes through another, or lands on one.
+4. The number of modules never changes.
+5. A plan is called complete only when the occupied squares are exactly the target's.
+6. The animation shows the plan that was checked, move for move.
