@@ -1,0 +1,21 @@
+import ./helpers { cell, squares }
+
+test "dots, spaces and blank lines all keep their place" {
+  expect parse("\n .#\n ##  \n\n") == squares("/..#/.##")
+}
+
+test "a file from Windows reads the same" {
+  expect parse("\u{feff}#.\r\n##\r\n") == squares("#/##")
+}
+
+test "a drawing that isn't one robot is refused" {
+  expect parse("##\n#x") fails Problem.unknown_mark(cell(1, 1))
+  expect parse("#\t#") fails Problem.unknown_mark(cell(1, 0))
+  expect parse(each("", "..\n \n")) fails Problem.empty
+  expect parse("#.\n.#") fails Problem.in_pieces(cell(0, 0), cell(1, 1))
+}
+
+test "any text is read or refused" (text: Text) {
+  cells = parse(text) catch _ { return }
+  expect cells.size == text.count("#")
+}

@@ -1,0 +1,44 @@
+// The squares of an unbounded grid, and searches over sets of them.
+
+// x counts to the right, and y counts down.
+pub data Cell { x: Int, y: Int }
+
+// The four squares that share an edge with this one.
+pub fn Cell.neighbors(self) -> [Cell; 4] {
+  [
+    Cell { x: @x + 1, y: @y },
+    Cell { x: @x, y: @y + 1 },
+    Cell { x: @x - 1, y: @y },
+    Cell { x: @x, y: @y - 1 },
+  ]
+}
+
+// The number of steps from the nearest source to each square that can be reached by crossing edges
+// into squares that are `allowed`. The entries are in order of distance.
+pub fn distances(sources: [Cell], allowed: fn(Cell) -> Bool) -> Map<Cell, Int> {
+  var found = Map.of(sources, source => (source, 0)), next = 0
+  while next < found.size {
+    cell = found.key_at(next)
+    distance = found.value_at(next) + 1
+    for neighbor in cell.neighbors() {
+      if allowed(neighbor) and not found.has(neighbor) { found[neighbor] = distance }
+    }
+
+    next += 1
+  }
+
+  found
+}
+
+// Splits the squares into groups that hold together by their edges.
+pub fn pieces(cells: Set<Cell>) -> List<Set<Cell>> {
+  var found = List<Set<Cell>>(), seen = Set<Cell>()
+  for cell in cells {
+    if seen.has(cell) { continue }
+    piece = Set.of(distances([cell], other => cells.has(other)).keys())
+    seen.add_all(piece)
+    found.push(piece)
+  }
+
+  found
+}

@@ -1,0 +1,28 @@
+// These tests run the real main on a simulated machine.
+import server/scenarios { CommandResult, run_command }
+
+fn with_tool(scene: fn()) {
+  files = [("bar", "###\n"), ("hook", "##\n#.\n"), ("one", "#\n"), ("split", "##.#\n")]
+  scenarios.run(main, autostart: false, files: files.map(x => (x.0, x.1.bytes)), scene)
+}
+
+fn refusal(message: Str) -> CommandResult {
+  CommandResult { exit_code: 2, stderr: "blockbot: {message}\n" }
+}
+
+test "counts the modules that are out of place" with scenarios {
+  with_tool(() => {
+    expect run_command("bar hook").stdout == "1 of 3 modules are out of place\n"
+  })
+}
+
+test "bad input is explained" with scenarios {
+  with_tool(() => {
+    expect run_command("bar missing") == refusal("missing: no such file or folder")
+    expect run_command("one bar") == refusal("the start has 1 module, but the target has 3")
+    expect run_command("split bar") == refusal(
+      "split: the module at line 1, column 4 isn't joined edge to edge with the one at line 1, column 1"
+    )
+    expect run_command("bar").exit_code == 2
+  })
+}
