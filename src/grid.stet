@@ -3,14 +3,11 @@
 // x counts to the right, and y counts down.
 pub data Cell { x: Int, y: Int }
 
+pub fn Cell.shifted(self, dx: Int, dy: Int) -> Cell { Cell { x: @x + dx, y: @y + dy } }
+
 // The four squares that share an edge with this one.
 pub fn Cell.neighbors(self) -> [Cell; 4] {
-  [
-    Cell { x: @x + 1, y: @y },
-    Cell { x: @x, y: @y + 1 },
-    Cell { x: @x - 1, y: @y },
-    Cell { x: @x, y: @y - 1 },
-  ]
+  [@shifted(1, 0), @shifted(0, 1), @shifted(-1, 0), @shifted(0, -1)]
 }
 
 // The number of steps from the nearest source to each square that can be reached by crossing edges
