@@ -39,3 +39,11 @@ pub fn pieces(cells: Set<Cell>) -> List<Set<Cell>> {
 
   found
 }
+
+pub fn without(cells: Set<Cell>, removed: Cell) -> Set<Cell> {
+  claim every cell: Cell { result.has(cell) == (cells.has(cell) and cell != removed) }
+
+  var rest = copy cells
+  rest.swap_remove(removed)
+  rest
+}

@@ -1,0 +1,74 @@
+// A plan is a list of trips, each of which has been checked against the rules. The planner only
+// proposes trips, so it can be changed freely without putting the rules at risk.
+import ./grid { Cell }
+import ./rules { is_one_piece, is_slide, is_swing }
+
+// The squares where one module stops, from where it begins to where it ends. It makes one move from
+// each to the next, and all the other modules stay still.
+pub type Trip = List<Cell> where it.size >= 2
+
+pub type Violation = no_module | comes_apart | illegal_move
+
+pub type Plan {
+  pub readonly start: Set<Cell>,
+  pub readonly target: Set<Cell>,
+  pub readonly trips: List<Trip>,
+  pub readonly occupied: Set<Cell>,  // after the last trip
+}
+  claim identical(@occupied, replayed(@start, @trips))
+  claim every i in 0..@trips.size { is_legal(replayed(@start, @trips[..i]), @trips[i]) }
+
+  // No module is lost, and no two end up in one square.
+  claim @occupied.size == @start.size
+
+spec fn is_legal(occupied: Set<Cell>, trip: Trip) -> Bool {
+  still = grid.without(occupied, trip[0])
+  occupied.has(trip[0]) and is_one_piece(still) and every i in 1..trip.size {
+    is_slide(still, trip[i - 1], trip[i]) or is_swing(still, trip[i - 1], trip[i])
+  }
+}
+
+spec fn replayed(start: Set<Cell>, trips: [Trip]) -> Set<Cell> {
+  trip = trips.last() else return start
+  after_trip(replayed(start, trips[..trips.size - 1]), trip)
+}
+
+// The squares that are occupied once the trip has been made.
+pub fn after_trip(occupied: Set<Cell>, trip: Trip) -> Set<Cell> {
+  claim every cell: Cell {
+    result.has(cell) == (cell == trip[trip.size - 1] or occupied.has(cell) and cell != trip[0])
+  }
+
+  var after = grid.without(occupied, trip[0])
+  after.add(trip[trip.size - 1])
+  after
+}
+
+pub fn Plan.new(start: Set<Cell>, target: Set<Cell>) -> Plan {
+  claim result.start == start and result.target == target and result.trips.is_empty()
+
+  Plan { start, target, trips: [], occupied: start }
+}
+
+pub fn Plan.add(edit self, trip: Trip) {
+  claim if fails { identical(self, old self) } else { @trips == old @trips + [trip] }
+  claim @start == old @start and @target == old @target
+
+  if not @occupied.has(trip[0]) { fail Violation.no_module }
+  still = grid.without(@occupied, trip[0])
+  if not rules.holds_together(still) { fail Violation.comes_apart }
+  for i in 1..trip.size {
+    if not rules.can_move(still, trip[i - 1], trip[i]) { fail Violation.illegal_move }
+  }
+
+  @occupied = after_trip(@occupied, trip)
+  @trips.push(trip)
+}
+
+pub fn Plan.is_complete(self) -> Bool {
+  claim result == every cell: Cell { replayed(@start, @trips).has(cell) == @target.has(cell) }
+
+  @occupied == @target
+}
+
+pub fn Plan.move_count(self) -> Int { @trips.sum(trip => trip.size - 1) }
