@@ -10,6 +10,12 @@ pub fn Cell.neighbors(self) -> [Cell; 4] {
   [@shifted(1, 0), @shifted(0, 1), @shifted(-1, 0), @shifted(0, -1)]
 }
 
+// The eight squares that share an edge or a corner with this one.
+pub fn Cell.surroundings(self) -> [Cell; 8] {
+  [right, down, left, up] = @neighbors()
+  [right, down, left, up, @shifted(1, 1), @shifted(-1, 1), @shifted(-1, -1), @shifted(1, -1)]
+}
+
 // The number of steps from the nearest source to each square that can be reached by crossing edges
 // into squares that are `allowed`. The entries are in order of distance.
 pub fn distances(sources: [Cell], allowed: fn(Cell) -> Bool) -> Map<Cell, Int> {
