@@ -53,3 +53,10 @@ pub fn without(cells: Set<Cell>, removed: Cell) -> Set<Cell> {
   rest.swap_remove(removed)
   rest
 }
+
+// The squares, together with all those around them.
+pub fn padded(cells: Set<Cell>) -> Set<Cell> {
+  var wider = copy cells
+  for cell in cells { wider.extend(cell.surroundings()) }
+  wider
+}

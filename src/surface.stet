@@ -3,6 +3,21 @@ import ./grid { Cell }
 import ./plan { Trip }
 import ./rules
 
+// A trip for the first of the movers that can get to one of the goals, which are empty squares.
+pub fn first_route(robot: Set<Cell>, movers: [Cell], goals: Set<Cell>) -> Trip? {
+  // One search from the goals saves a failed search from each mover that's walled off from them.
+  near = grid.padded(robot)
+  air = grid.distances(goals.keys(), cell => near.has(cell) and not robot.has(cell))
+  for mover in movers {
+    if not mover.neighbors().any(cell => air.has(cell)) { continue }
+    if route(grid.without(robot, mover), mover, cell => goals.has(cell)) is some(trip) {
+      return trip
+    }
+  }
+
+  none
+}
+
 // The trip with the fewest moves from `from` to any other square that is a goal.
 pub fn route(still: Set<Cell>, from: Cell, is_goal: fn(Cell) -> Bool) -> Trip? {
   var came_from = Map.of_pairs([(from, from)]), next = 0

@@ -1,0 +1,31 @@
+import ./helpers { cell, squares }
+
+fn built(start: Str, target: Str) -> Plan {
+  var plan = Plan(squares(start), squares(target))
+  build(edit plan)
+  plan
+}
+
+fn landings(plan: Plan) -> List<Cell> { plan.trips.map(trip => trip[trip.size - 1]) }
+
+test "a shape that's already right needs no trips" {
+  plan = built("##/#.", "##/#.")
+  expect plan.is_complete() and plan.trips.is_empty()
+}
+
+test "only the modules that are out of place move" {
+  plan = built("#####", "#/#/#/#/#")
+  expect plan.is_complete() and plan.trips.size == 4
+}
+
+test "the bottom of a well is filled before its mouth" {
+  plan = built("#.####/#.#/#.#/###", "###/###/###/###")
+  expect plan.is_complete()
+  expect landings(plan) == [cell(1, 2), cell(1, 1), cell(1, 0)]
+}
+
+test "a ring isn't closed until the modules inside it have left" {
+  plan = built("##.##/#.#.#/#.#.#/#.#.#/#####", "#####/#...#/#...#/#...#/#####/#/#")
+  expect plan.is_complete() and plan.trips.size == 3
+  expect landings(plan).last() == cell(2, 0)
+}
