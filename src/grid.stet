@@ -60,3 +60,19 @@ pub fn padded(cells: Set<Cell>) -> Set<Cell> {
   for cell in cells { wider.extend(cell.surroundings()) }
   wider
 }
+
+// A rectangle of squares, including all four edges.
+pub data Bounds { left: Int, top: Int, right: Int, bottom: Int }
+
+pub fn Bounds.of(cell: Cell) -> Bounds {
+  Bounds { left: cell.x, top: cell.y, right: cell.x, bottom: cell.y }
+}
+
+pub fn Bounds.include(edit self, cells: [Cell]) {
+  for cell in cells {
+    @left = min(@left, cell.x)
+    @top = min(@top, cell.y)
+    @right = max(@right, cell.x)
+    @bottom = max(@bottom, cell.y)
+  }
+}

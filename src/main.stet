@@ -2,8 +2,11 @@
 import cli
 import io
 import system
+import ./builder
 import ./drawing
 import ./grid { Cell }
+import ./plan { Plan }
+import ./report
 
 // Plans how a robot of square modules rebuilds itself from one shape into another.
 data Options {
@@ -29,8 +32,10 @@ fn run(options: Options) -> u8 {
     }
   }
 
-  Console.print("{start.difference(target).size} of {start.size} modules are out of place")
-  0
+  var plan = Plan(start, target)
+  builder.build(edit plan)
+  io.print_error(report.summary(plan))
+  if plan.is_complete() { 0 } else { 1 }
 }
 
 fn main() -> u8 {

@@ -2,7 +2,13 @@
 import server/scenarios { CommandResult, run_command }
 
 fn with_tool(scene: fn()) {
-  files = [("bar", "###\n"), ("hook", "##\n#.\n"), ("one", "#\n"), ("split", "##.#\n")]
+  files = [
+    ("bar", "###\n"),
+    ("hook", "##\n#.\n"),
+    ("one", "#\n"),
+    ("other", "..#\n"),
+    ("split", "##.#\n"),
+  ]
   scenarios.run(main, autostart: false, files: files.map(x => (x.0, x.1.bytes)), scene)
 }
 
@@ -10,9 +16,17 @@ fn refusal(message: Str) -> CommandResult {
   CommandResult { exit_code: 2, stderr: "blockbot: {message}\n" }
 }
 
-test "counts the modules that are out of place" with scenarios {
+test "a complete plan exits with 0" with scenarios {
   with_tool(() => {
-    expect run_command("bar hook").stdout == "1 of 3 modules are out of place\n"
+    expect run_command("bar hook") == CommandResult { stderr: "Complete: 2 moves in 1 trip.\n" }
+  })
+}
+
+test "a plan that's stuck shows where, and exits with 1" with scenarios {
+  with_tool(() => {
+    outcome = run_command("one other")
+    expect outcome.exit_code == 1
+    expect outcome.stderr.contains("A lone module has nothing to move along.\n\no.+\n")
   })
 }
 

@@ -4,5 +4,5 @@ set -eu
 
 printf '###\n' > bar
 printf '##\n#.\n' > hook
-"$PROGRAM" bar hook | grep -q '1 of 3'
+"$PROGRAM" bar hook 2>&1 | grep -q Complete
 "$PROGRAM" --help | grep -q usage
