@@ -40,10 +40,20 @@ fn Progress.delivery(self) -> Trip? {
   surface.first_route(@robot, @free.filter(cell => not @target.has(cell)), @safe_vacancies())
 }
 
+// A trip that extends the robot by one square toward a target that it doesn't overlap yet.
+fn Progress.stride(self) -> Trip? {
+  (head, goal) = grid.closest_pair(@robot, @target)
+  nearer = head.neighbors().filter(cell => cell.distance(goal) < head.distance(goal))
+  movers = farthest_free(@robot, [head]).filter(module => module != head)
+  surface.first_route(@robot, movers, Set.of(nearer))
+}
+
 // Adds trips until the plan is complete, or no trip would help.
 pub fn build(edit plan: Plan) {
   while not plan.is_complete() {
-    trip = Progress(plan.occupied, plan.target).delivery() else return
+    progress = Progress(plan.occupied, plan.target)
+    trip =
+      (if progress.placed.is_empty() { progress.stride() } else { progress.delivery() }) else return
     plan.add(trip) catch e { panic("the builder broke a rule: {e.name}") }
   }
 }

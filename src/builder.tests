@@ -29,3 +29,11 @@ test "a ring isn't closed until the modules inside it have left" {
   expect plan.is_complete() and plan.trips.size == 3
   expect landings(plan).last() == cell(2, 0)
 }
+
+test "a robot travels to a target that it doesn't overlap" {
+  expect built("##/##", "////......###/.......#").is_complete()
+  expect built("##", ".........#/.........#").is_complete()
+  expect built("////......###/.......#", "##/##").is_complete()
+}
+
+test "a lone module can't travel" { expect built("#", ".#").trips.is_empty() }

@@ -5,6 +5,9 @@ pub data Cell { x: Int, y: Int }
 
 pub fn Cell.shifted(self, dx: Int, dy: Int) -> Cell { Cell { x: @x + dx, y: @y + dy } }
 
+// The number of steps between two squares, without diagonals.
+pub fn Cell.distance(self, other: Cell) -> Int { (@x - other.x).abs() + (@y - other.y).abs() }
+
 // The four squares that share an edge with this one.
 pub fn Cell.neighbors(self) -> [Cell; 4] {
   [@shifted(1, 0), @shifted(0, 1), @shifted(-1, 0), @shifted(0, -1)]
@@ -59,6 +62,20 @@ pub fn padded(cells: Set<Cell>) -> Set<Cell> {
   var wider = copy cells
   for cell in cells { wider.extend(cell.surroundings()) }
   wider
+}
+
+// A square from each set, as close to each other as any.
+pub fn closest_pair(first: Set<Cell>, second: Set<Cell>) -> (Cell, Cell) {
+  require not first.is_empty(), not second.is_empty()
+
+  var best = (first.key_at(0), second.key_at(0))
+  for a in first {
+    for b in second {
+      if a.distance(b) < best.0.distance(best.1) { best = (a, b) }
+    }
+  }
+
+  best
 }
 
 // A rectangle of squares, including all four edges.
