@@ -27,17 +27,35 @@ fn farthest_free(robot: Set<Cell>, from: [Cell]) -> List<Cell> {
 
 // The empty target squares beside the core that are safe to fill. One isn't safe if it's the last
 // way to or from another square that still has to be filled or emptied.
-fn Progress.safe_vacancies(self) -> Set<Cell> {
+fn Progress.safe_vacancies(self, leaving: Cell? = none) -> Set<Cell> {
+  walls = @placed.filter(cell => cell != leaving)
   both = @robot.union(@target)
-  doorways = bottlenecks.between(both.difference(@placed), grid.padded(both).difference(@placed))
-  @target.filter(cell => {
-    not @robot.has(cell) and not doorways.has(cell) and cell.neighbors().any(it => @core.has(it))
+  doorways = bottlenecks.between(both.difference(walls), grid.padded(both).difference(walls))
+  @target.difference(@robot).filter(cell => {
+    not doorways.has(cell) and cell.neighbors().any(side => @core.has(side) and side != leaving)
   })
 }
 
 // A trip that takes a module from outside the target to a square of it.
 fn Progress.delivery(self) -> Trip? {
   surface.first_route(@robot, @free.filter(cell => not @target.has(cell)), @safe_vacancies())
+}
+
+// A trip that moves a module from one target square to another, to release the modules that are out
+// of place. Those may be holding a part of the robot that's apart from the core, so such parts go
+// first. Or they may be walled in, so next comes a tunnel toward them.
+fn Progress.rearrangement(self, pinned: Set<Cell>) -> Trip? {
+  depths = grid.distances(@robot.difference(@target).keys(), cell => @robot.has(cell))
+  movers = @free
+    .filter(cell => @placed.has(cell) and not pinned.has(cell))
+    .sorted_by(cell => if @core.has(cell) { depths[cell] } else { 0 })
+
+  for mover in surface.with_access(@robot, movers, @target.difference(@robot)) {
+    goals = @safe_vacancies(leaving: mover)
+    if surface.first_route(@robot, [mover], goals) is some(trip) { return trip }
+  }
+
+  none
 }
 
 // A trip that extends the robot by one square toward a target that it doesn't overlap yet.
@@ -48,12 +66,18 @@ fn Progress.stride(self) -> Trip? {
   surface.first_route(@robot, movers, Set.of(nearer))
 }
 
-// Adds trips until the plan is complete, or no trip would help.
+fn Progress.next_trip(self, pinned: Set<Cell>) -> Trip? {
+  if @placed.is_empty() { @stride() } else { @delivery() else @rearrangement(pinned) }
+}
+
+// Adds trips until the plan is complete, or no trip would help. This always ends: a stride shortens
+// the gap, a delivery places a module, and a rearrangement pins one for good.
 pub fn build(edit plan: Plan) {
+  var pinned = Set<Cell>()
   while not plan.is_complete() {
     progress = Progress(plan.occupied, plan.target)
-    trip =
-      (if progress.placed.is_empty() { progress.stride() } else { progress.delivery() }) else return
+    trip = progress.next_trip(pinned) else return
+    if plan.target.has(trip[0]) { pinned.add(trip[trip.size - 1]) }
     plan.add(trip) catch e { panic("the builder broke a rule: {e.name}") }
   }
 }

@@ -37,3 +37,21 @@ test "a robot travels to a target that it doesn't overlap" {
 }
 
 test "a lone module can't travel" { expect built("#", ".#").trips.is_empty() }
+
+test "a module that's walled in is dug out, and the wall is mended" {
+  plan = built("#####/#####/#####/#####/#####", "######/#####/##.##/#####/#####")
+  expect plan.is_complete() and plan.trips.size == 3
+}
+
+test "a sealed hole is opened to fill it" {
+  plan = built("######/#####/##.##/#####/#####", "#####/#####/#####/#####/#####")
+  expect plan.is_complete() and plan.trips.size == 3
+}
+
+test "modules that are in place move when they hang from one that isn't" {
+  expect built("#...#/#...#/#...#/#####", "#####/#...#/#...#/#...#").is_complete()
+}
+
+test "a wall is opened elsewhere when its last gap can't be filled from inside" {
+  expect built("##.####/#...#/#...#/#####", "#####/#.#.#/#...#/#####").is_complete()
+}

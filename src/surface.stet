@@ -3,13 +3,17 @@ import ./grid { Cell }
 import ./plan { Trip }
 import ./rules
 
-// A trip for the first of the movers that can get to one of the goals, which are empty squares.
-pub fn first_route(robot: Set<Cell>, movers: [Cell], goals: Set<Cell>) -> Trip? {
-  // One search from the goals saves a failed search from each mover that's walled off from them.
+// The movers that aren't walled off from all of the goals, which are empty squares. This one search
+// saves a failed search from each of the others.
+pub fn with_access(robot: Set<Cell>, movers: [Cell], goals: Set<Cell>) -> List<Cell> {
   near = grid.padded(robot)
   air = grid.distances(goals.keys(), cell => near.has(cell) and not robot.has(cell))
-  for mover in movers {
-    if not mover.neighbors().any(cell => air.has(cell)) { continue }
+  movers.filter(mover => mover.neighbors().any(cell => air.has(cell)))
+}
+
+// A trip for the first of the movers that can get to one of the goals.
+pub fn first_route(robot: Set<Cell>, movers: [Cell], goals: Set<Cell>) -> Trip? {
+  for mover in with_access(robot, movers, goals) {
     if route(grid.without(robot, mover), mover, cell => goals.has(cell)) is some(trip) {
       return trip
     }
