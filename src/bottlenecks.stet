@@ -21,7 +21,14 @@ pub fn between(marked: Set<Cell>, within: Set<Cell>) -> Set<Cell> {
 }
 
 // The modules that can leave without splitting the rest.
-pub fn free_modules(robot: Set<Cell>) -> Set<Cell> { robot.difference(between(robot, robot)) }
+fn free_modules(robot: Set<Cell>) -> Set<Cell> { robot.difference(between(robot, robot)) }
+
+// The free modules, beginning with the farthest through the robot from the given ones. Taking them
+// in this order keeps the rest of the robot compact.
+pub fn farthest_free(robot: Set<Cell>, from: [Cell]) -> List<Cell> {
+  free = free_modules(robot)
+  grid.distances(from, cell => robot.has(cell)).keys().reversed().filter(cell => free.has(cell))
+}
 
 // The root is marked, so a subtree that can only be reached through its parent needs just one mark
 // to make that parent a bottleneck. The root itself needs two such subtrees.

@@ -16,13 +16,7 @@ data Progress {
 fn Progress.new(robot: Set<Cell>, target: Set<Cell>) -> Progress {
   placed = robot.intersection(target)
   core = grid.pieces(placed).max_by(piece => piece.size) else Set()
-  Progress { robot, target, placed, core, free: farthest_free(robot, core.keys()) }
-}
-
-// Taking the farthest modules first keeps the rest of the robot compact.
-fn farthest_free(robot: Set<Cell>, from: [Cell]) -> List<Cell> {
-  free = bottlenecks.free_modules(robot)
-  grid.distances(from, cell => robot.has(cell)).keys().reversed().filter(cell => free.has(cell))
+  Progress { robot, target, placed, core, free: bottlenecks.farthest_free(robot, core.keys()) }
 }
 
 // The empty target squares beside the core that are safe to fill. One isn't safe if it's the last
@@ -62,7 +56,7 @@ fn Progress.rearrangement(self, pinned: Set<Cell>) -> Trip? {
 fn Progress.stride(self) -> Trip? {
   (head, goal) = grid.closest_pair(@robot, @target)
   nearer = head.neighbors().filter(cell => cell.distance(goal) < head.distance(goal))
-  movers = farthest_free(@robot, [head]).filter(module => module != head)
+  movers = bottlenecks.farthest_free(@robot, [head]).filter(module => module != head)
   surface.first_route(@robot, movers, Set.of(nearer))
 }
 
@@ -72,12 +66,14 @@ fn Progress.next_trip(self, pinned: Set<Cell>) -> Trip? {
 
 // Adds trips until the plan is complete, or no trip would help. This always ends: a stride shortens
 // the gap, a delivery places a module, and a rearrangement pins one for good.
-pub fn build(edit plan: Plan) {
-  var pinned = Set<Cell>()
+pub fn build(start: Set<Cell>, target: Set<Cell>) -> Plan {
+  var plan = Plan(start, target), pinned = Set<Cell>()
   while not plan.is_complete() {
-    progress = Progress(plan.occupied, plan.target)
-    trip = progress.next_trip(pinned) else return
-    if plan.target.has(trip[0]) { pinned.add(trip[trip.size - 1]) }
+    progress = Progress(plan.occupied, target)
+    trip = progress.next_trip(pinned) else break
+    if target.has(trip[0]) { pinned.add(trip[trip.size - 1]) }
     plan.add(trip) catch e { panic("the builder broke a rule: {e.name}") }
   }
+
+  plan
 }

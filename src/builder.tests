@@ -1,10 +1,6 @@
 import ./helpers { cell, squares }
 
-fn built(start: Str, target: Str) -> Plan {
-  var plan = Plan(squares(start), squares(target))
-  build(edit plan)
-  plan
-}
+fn built(start: Str, target: Str) -> Plan { build(squares(start), squares(target)) }
 
 fn landings(plan: Plan) -> List<Cell> { plan.trips.map(trip => trip[trip.size - 1]) }
 

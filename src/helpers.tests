@@ -1,4 +1,5 @@
 // Helpers that the tests share.
+import random
 import ./grid { Cell }
 
 pub fn cell(x: Int, y: Int) -> Cell { Cell { x, y } }
@@ -13,4 +14,21 @@ pub fn squares(picture: Str) -> Set<Cell> {
   }
 
   cells
+}
+
+// A shape that's grown at random from one square. A thin one is a maze of branches and holes.
+pub fn random_shape(edit rng: random.Rng, size: Int, is_thin: Bool) -> Set<Cell> {
+  var cells = Set.of([cell(rng.below(6), rng.below(6))])
+  while cells.size < size {
+    next = cells.key_at(rng.below(cells.size)).neighbors()[rng.below(4)]
+    is_crowded = next.neighbors().count(other => cells.has(other)) > 1
+    if not (is_thin and is_crowded) or rng.below(40) == 0 { cells.add(next) }
+  }
+
+  cells
+}
+
+// A chain of 38 modules with each end shut in a hole, so that nothing on the outside is free.
+pub fn double_spiral() -> Set<Cell> {
+  squares("#####/#...#/#.#.#/#.#.#/###.#/...##/..##/..#.###/..#.#.#/..#.#.#/..#...#/..#####")
 }

@@ -2,10 +2,9 @@
 import cli
 import io
 import system
-import ./builder
 import ./drawing
 import ./grid { Cell }
-import ./plan { Plan }
+import ./planner
 import ./report
 
 // Plans how a robot of square modules rebuilds itself from one shape into another.
@@ -32,8 +31,7 @@ fn run(options: Options) -> u8 {
     }
   }
 
-  var plan = Plan(start, target)
-  builder.build(edit plan)
+  plan = planner.make(start, target)
   io.print_error(report.summary(plan))
   if plan.is_complete() { 0 } else { 1 }
 }

@@ -1,0 +1,50 @@
+// Chooses among the ways to get from the start to the target.
+import ./builder
+import ./grid { Cell }
+import ./plan { Plan, Trip }
+import ./unwinder
+
+// Returns a complete plan, or else one that goes as far as building from the start does.
+pub fn make(start: Set<Cell>, target: Set<Cell>) -> Plan {
+  claim result.start == start and result.target == target
+
+  trips = shorter_way(start, target)
+    else unwound_way(start, target)
+    else builder.build(start, target).trips
+  var plan = Plan(start, target)
+  for trip in trips {
+    plan.add(trip) catch e { panic("the planner broke a rule: {e.name}") }
+  }
+
+  plan
+}
+
+// Every move can be undone, so a plan from the target to the start works too, if it's played
+// backward. It's sometimes shorter, and sometimes the only one of the two that finishes.
+fn shorter_way(start: Set<Cell>, target: Set<Cell>) -> List<Trip>? {
+  forward = builder.build(start, target)
+  backward = builder.build(target, start)
+  is_backward_better = backward.is_complete()
+    and (not forward.is_complete() or backward.move_count() < forward.move_count())
+
+  if is_backward_better { return undone(backward.trips) }
+  if forward.is_complete() { forward.trips } else { none }
+}
+
+// Unwinds both shapes, twice as far each time, until one can be built from the other. The plan ends
+// by undoing the target's unwinding.
+fn unwound_way(start: Set<Cell>, target: Set<Cell>) -> List<Trip>? {
+  var length = 1
+  loop {
+    opening = unwinder.unwind(start, length)
+    ending = unwinder.unwind(target, length)
+    if shorter_way(opening.occupied, ending.occupied) is some(middle) {
+      return opening.trips + middle + undone(ending.trips)
+    }
+
+    if length >= start.size { return none }
+    length *= 2
+  }
+}
+
+fn undone(trips: [Trip]) -> List<Trip> { trips.reversed().map(trip => trip.reversed()) }

@@ -1,0 +1,72 @@
+import random
+import ./helpers { cell, double_spiral, random_shape, squares }
+
+test "planning backward can finish where planning forward doesn't" {
+  start = squares(".###/.###/.###/.###")
+  target = squares("..##/.##/.#.##/####/..#")
+  expect not builder.build(start, target).is_complete()
+  expect make(start, target).is_complete()
+}
+
+test "the plan is no longer than building in either direction" (seed: u32) {
+  var rng = random.new(seed)
+  start = random_shape(edit rng, 10, is_thin: false)
+  target = random_shape(edit rng, 10, is_thin: false)
+  for built in [builder.build(start, target), builder.build(target, start)] {
+    if built.is_complete() {
+      expect make(start, target).move_count() <= built.move_count()
+    }
+  }
+}
+
+test "shapes that can't be built directly are unwound first" {
+  spiral = double_spiral()
+  other = each(
+    squares("###################/###################"),
+    Set.of(spiral.map(it => cell(it.y, it.x))),
+  )
+  expect shorter_way(spiral, other) is none
+  expect make(spiral, other).is_complete() and make(other, spiral).is_complete()
+}
+
+type RobotSize = Int where 2 <= it <= 30
+
+test "a robot of two modules or more reaches its target" (
+  seed: u32,
+  size: RobotSize,
+  is_thin: (Bool, Bool),
+) {
+  var rng = random.new(seed)
+  start = random_shape(edit rng, size, is_thin.0)
+  expect make(start, random_shape(edit rng, size, is_thin.1)).is_complete()
+}
+
+// Every shape of this size that includes the square at 0, 0.
+fn all_shapes(size: Int) -> List<Set<Cell>> {
+  var shapes: List<Set<Cell>> = [Set.of([cell(0, 0)])]
+  for _ in 1..size {
+    var larger = List<Set<Cell>>()
+    for shape in shapes {
+      for next in shape.keys().flat_map(module => module.neighbors().map(it => it)) {
+        if not shape.has(next) { larger.push_unique(shape.union(Set.of([next]))) }
+      }
+    }
+
+    shapes = larger
+  }
+
+  shapes
+}
+
+test "every shape of four modules can become every other that it overlaps" {
+  shapes = all_shapes(4)
+  expect shapes.size == 19 * 4
+  for start in shapes {
+    for target in shapes { expect make(start, target).is_complete() }
+  }
+}
+
+test "a lone module is stuck unless it's already there" {
+  expect not make(squares("#"), squares(".#")).is_complete()
+  expect make(squares(".#"), squares(".#")).is_complete()
+}
