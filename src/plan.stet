@@ -1,7 +1,7 @@
 // A plan is a list of trips, each of which has been checked against the rules. The planner only
 // proposes trips, so it can be changed freely without putting the rules at risk.
 import ./grid { Cell }
-import ./rules { is_one_piece, is_slide, is_swing }
+import ./rules { is_one_piece, is_slide, is_swing, touches }
 
 // The squares where one module stops, from where it begins to where it ends. It makes one move from
 // each to the next, and all the other modules stay still.
@@ -42,6 +42,35 @@ pub fn after_trip(occupied: Set<Cell>, trip: Trip) -> Set<Cell> {
   var after = grid.without(occupied, trip[0])
   after.add(trip[trip.size - 1])
   after
+}
+
+// Every square that the module passes through: its stops, and the corner of each swing.
+pub fn swept(occupied: Set<Cell>, trip: Trip) -> List<Cell> {
+  claim result.first() == trip.first() and result.last() == trip.last()
+
+  // It goes edge to edge, and never through another module.
+  claim if is_legal(occupied, trip) { is_clear_path(grid.without(occupied, trip[0]), result) }
+
+  still = grid.without(occupied, trip[0])
+  var path: List<Cell> = [trip[0]]
+  for i in 1..trip.size {
+    invariant path.first() == trip.first() and path.last() == trip[i - 1]
+    invariant if is_legal(occupied, trip) { is_clear_path(still, path) }
+
+    (from, to) = (trip[i - 1], trip[i])
+    if from.x != to.x and from.y != to.y {
+      corner = Cell { x: from.x, y: to.y }
+      path.push(if still.has(corner) { Cell { x: to.x, y: from.y } } else { corner })
+    }
+
+    path.push(to)
+  }
+
+  path
+}
+
+spec fn is_clear_path(still: Set<Cell>, path: [Cell]) -> Bool {
+  every i in 1..path.size { touches(path[i - 1], path[i]) and not still.has(path[i]) }
 }
 
 pub fn Plan.new(start: Set<Cell>, target: Set<Cell>) -> Plan {
