@@ -85,6 +85,9 @@ pub fn Bounds.of(cell: Cell) -> Bounds {
   Bounds { left: cell.x, top: cell.y, right: cell.x, bottom: cell.y }
 }
 
+pub fn Bounds.width(self) -> Int { @right - @left + 1 }
+pub fn Bounds.height(self) -> Int { @bottom - @top + 1 }
+
 pub fn Bounds.include(edit self, cells: [Cell]) {
   for cell in cells {
     @left = min(@left, cell.x)

@@ -1,4 +1,4 @@
-// blockbot START TARGET
+// blockbot START TARGET [-o FILE] [--seconds N]
 import cli
 import io
 import system
@@ -6,37 +6,68 @@ import ./drawing
 import ./grid { Cell }
 import ./planner
 import ./report
+import ./svg
 
-// Plans how a robot of square modules rebuilds itself from one shape into another.
+// Plans and animates how a robot of square modules rebuilds itself from one shape into another.
 data Options {
-  start: cli.File,   // a text file with # for each module, and . or a space for each gap
-  target: cli.File,  // the shape to build, drawn on the same grid
+  start: cli.File,    // a text file with # for each module, and . or a space for each gap
+  target: cli.File,   // the shape to build, drawn on the same grid
+  out: cli.File?,     // save the SVG here, instead of printing it
+  seconds: Seconds?,  // how long all the moves take
 }
 
-Options is cli.Cli { start as "START", target as "TARGET" }
+type Seconds = Int where it >= 1, "has to be at least 1"
 
-type BadInput { message: Text }
-
-fn read_shape(file: cli.File) -> Set<Cell> {
-  text = io.read_text(file.path()) catch e { fail BadInput { message: e.unquoted() } }
-  drawing.parse(text) catch e { fail BadInput { message: "{file.text()}: {e.message()}" } }
+Options is cli.Cli {
+  start as "START", target as "TARGET", out as "-o --out", seconds as "--seconds N"
 }
 
-fn run(options: Options) -> u8 {
-  start = read_shape(options.start)
-  target = read_shape(options.target)
-  if start.size != target.size {
-    fail BadInput {
-      message: "the start has {start.size.with_noun("module", "modules")}, but the target has {target.size}",
+type Failure = bad_input(Text) | output_lost(Text)
+
+fn read_shape(file: cli.File, out: cli.File?) -> Set<Cell> {
+  text = io.read_text(file.path()) catch e { fail Failure.bad_input(e.unquoted()) }
+  if out is some(output) {
+    is_same = io.is_same_file(file.path(), output.path()) catch e {
+      fail Failure.output_lost(e.unquoted())
+    }
+
+    if is_same {
+      fail Failure.bad_input("the SVG would replace the drawing {file.text()}")
     }
   }
 
+  drawing.parse(text) catch e { fail Failure.bad_input("{file.text()}: {e.message()}") }
+}
+
+// Returns 0 for a complete plan, and 1 for one that got stuck.
+fn run(options: Options) -> u8 {
+  start = read_shape(options.start, options.out)
+  target = read_shape(options.target, options.out)
+  if start.size != target.size {
+    modules = start.size.with_noun("module", "modules")
+    fail Failure.bad_input("the start has {modules}, but the target has {target.size}")
+  }
+
   plan = planner.make(start, target)
+  picture = svg.render(plan, options.seconds.map(seconds => F64(seconds)))
+  io.save_or_print(options.out?.path(), add => add(picture)) catch e {
+    fail Failure.output_lost(e.unquoted())
+  }
+
   io.print_error(report.summary(plan))
   if plan.is_complete() { 0 } else { 1 }
 }
 
+fn report_error(exit_code: u8, message: Str) -> u8 {
+  io.report(exit_code, "blockbot: {system.unquoted_line(message)}")
+}
+
 fn main() -> u8 {
   options = cli.read<Options>("blockbot") catch e { return cli.report(e) }
-  run(options) catch e { io.report(2, "blockbot: {system.unquoted_line(e.message)}") }
+  run(options) catch failure {
+    match failure {
+      :bad_input(message) => report_error(2, message)
+      :output_lost(message) => report_error(3, "couldn't write the SVG: {message}")
+    }
+  }
 }

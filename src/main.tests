@@ -1,5 +1,5 @@
 // These tests run the real main on a simulated machine.
-import server/scenarios { CommandResult, run_command }
+import server/scenarios { CommandResult, read_file, run_command }
 
 fn with_tool(scene: fn()) {
   files = [
@@ -16,9 +16,33 @@ fn refusal(message: Str) -> CommandResult {
   CommandResult { exit_code: 2, stderr: "blockbot: {message}\n" }
 }
 
-test "a complete plan exits with 0" with scenarios {
+test "a complete plan is printed or saved, and exits with 0" with scenarios {
   with_tool(() => {
-    expect run_command("bar hook") == CommandResult { stderr: "Complete: 2 moves in 1 trip.\n" }
+    summary = "Complete: 2 moves in 1 trip.\n"
+    expect run_command("bar hook -o plan.svg") == CommandResult { stderr: summary }
+    saved = read_file("plan.svg") else panic("nothing was saved")
+    expect saved.starts_with("<svg ") and saved.ends_with("</svg>\n")
+    expect run_command("bar hook") == CommandResult { stdout: saved, stderr: summary }
+  })
+}
+
+test "--seconds sets the time between the opening and closing pauses" with scenarios {
+  with_tool(() => {
+    expect run_command("bar hook --seconds 20").stdout.contains("dur='24.000s'")
+    expect run_command("bar hook --seconds 0").exit_code == 2
+  })
+}
+
+test "a drawing is never replaced by the SVG" with scenarios {
+  with_tool(() => {
+    expect run_command("bar hook -o ./hook") == refusal("the SVG would replace the drawing hook")
+    expect read_file("hook") == "##\n#.\n"
+  })
+}
+
+test "an SVG that can't be saved exits with 3" with scenarios {
+  with_tool(() => {
+    expect run_command("bar hook -o missing/plan.svg").exit_code == 3
   })
 }
 

@@ -33,7 +33,7 @@ fn map(plan: Plan) -> Text {
   cells = plan.occupied.union(plan.target).keys().sorted_by(cell => (cell.y, cell.x))
   var bounds = Bounds.of(cells[0])
   bounds.include(cells)
-  var rows = List.filled(bounds.bottom - bounds.top + 1, Text())
+  var rows = List.filled(bounds.height(), Text())
   for cell in cells {
     edit row = rows[cell.y - bounds.top]
     row.add(".".repeat(cell.x - bounds.left - row.size))

@@ -1,0 +1,115 @@
+// These tests read the motion back from the SVG's text, and watch it as an audience would.
+import random
+import ./helpers { cell, double_spiral, random_shape, squares }
+import ./planner
+
+// A module's movement between two of its keys.
+data Run { module: Int, begins: F64, ends: F64, from: Cell, to: Cell }
+
+data Motion {
+  homes: List<Cell> = [],   // where the modules are when the animation begins
+  stills: List<Cell> = [],  // where a viewer that can't animate shows them
+  runs: List<Run> = [],     // in order of time
+}
+
+fn between(text: Str, before: Str, after: Str) -> Str {
+  rest = text.cut_text(before).1 else panic("there's no {before}")
+  rest.cut_text(after).0
+}
+
+fn read_point(text: Str) -> Cell {
+  [x, y] = text.split(',').filter_map(part => part.to_int())[..] else panic("not a point")
+  cell(x, y)
+}
+
+fn read_motion(picture: Str) -> Motion {
+  var motion = Motion {}
+  for module, line in picture.lines()
+      .filter(it => it.starts_with("<use href='#module' transform")) {
+    still = read_point(between(line, "translate(", ")"))
+    motion.stills.push(still)
+    if not line.contains("<animateTransform") {
+      motion.homes.push(still)
+      continue
+    }
+
+    places = between(line, "values='", "'").split(';').map(it => read_point(it))
+    times = between(line, "keyTimes='", "'").split(';').filter_map(it => it.to_float())
+    expect times.size == places.size and times.first() == 0.0 and times.last() == 1.0
+    motion.homes.push(places[0])
+    for i in 1..places.size {
+      expect times[i - 1] < times[i]
+      run = Run { module, begins: times[i - 1], ends: times[i], from: places[i - 1], to: places[i] }
+      if run.from != run.to { motion.runs.push(run) }
+    }
+  }
+
+  motion.runs.sort_by(run => run.begins)
+  motion
+}
+
+// Checks the rules at each square of the way, and returns those steps in order.
+fn watch(motion: Motion) -> List<(Cell, Cell)> {
+  var places = motion.homes, steps = List<(Cell, Cell)>(), now = 0.0
+  for run in motion.runs {
+    expect run.begins >= now  // Only one module moves at a time.
+    expect run.from.x == run.to.x or run.from.y == run.to.y
+    now = run.ends
+    still = Set.of(places.filter(place => place != run.from))
+    expect still.size == places.size - 1 and grid.pieces(still).size == 1
+    while places[run.module] != run.to {
+      from = places[run.module]
+      to = from.shifted((run.to.x - from.x).sign(), (run.to.y - from.y).sign())
+      expect not still.has(to) and to.surroundings().any(other => still.has(other))
+      steps.push((from, to))
+      places[run.module] = to
+    }
+  }
+
+  expect places == motion.stills
+  steps
+}
+
+fn check_animation(start: Set<Cell>, target: Set<Cell>, seconds: F64? = none) {
+  plan = planner.make(start, target)
+  picture = render(plan, seconds)
+  motion = read_motion(picture)
+  expect motion.homes.size == start.size and Set.of(motion.homes) == start
+  expect picture.contains("Complete") == (Set.of(motion.stills) == target)
+
+  // A slide is one step and a swing is two, and nothing else is shown.
+  steps = watch(motion)
+  var shown = 0
+  for trip in plan.trips {
+    for i in 1..trip.size {
+      expect steps[shown].0 == trip[i - 1]
+      shown += trip[i - 1].distance(trip[i])
+      expect steps[shown - 1].1 == trip[i]
+    }
+  }
+
+  expect shown == steps.size
+}
+
+type RobotSize = Int where 1 <= it <= 24
+
+test "the animation shows the plan, and keeps the rules" (
+  seed: u32,
+  size: RobotSize,
+  is_thin: (Bool, Bool),
+) {
+  var rng = random.new(seed)
+  start = random_shape(edit rng, size, is_thin.0)
+  check_animation(start, random_shape(edit rng, size, is_thin.1))
+}
+
+test "a long plan keeps the rules at any speed" {
+  check_animation(double_spiral(), squares("#".repeat(38)), each(1.0, 100_000.0))
+}
+
+test "a plan with no moves is still drawn" { check_animation(squares("##"), squares("##"), 5.0) }
+
+test "only a complete plan repeats" {
+  expect render(planner.make(squares("##"), squares("#/#")), none).contains("indefinite")
+  expect not render(planner.make(squares("#"), squares(".#")), none).contains("indefinite")
+}
