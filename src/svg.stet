@@ -15,6 +15,7 @@ const page_width = 960
 const margin = 32
 const header_height = 88
 const footer_height = 64
+const legend_spacing = 148
 const max_stage_height = 520.0
 const max_square_size = 64.0
 
@@ -27,6 +28,7 @@ const ticks_per_second = 12.0
 const max_default_seconds = 60.0
 
 const moving_color = "#ffffff"
+const text_color = "#cbd5e1"
 
 table Status | color: Str | label: Str {
   waiting    | "#f6ae3d"  | "out of place"
@@ -84,6 +86,16 @@ fn Film.switch(self, attribute: Str, first: Text, keys: [Key]) -> Text {
   )
 
   "<animate attributeName='{attribute}' calcMode='discrete' {timing}/>"
+}
+
+// Shows the content between two ticks. Without one, it shows from the beginning or until the end.
+fn Film.show(self, content: Str, from: Int? = none, until: Int? = none) -> Text {
+  var keys = List<Key>()
+  if from is some(tick) { keys.push(Key { tick, value: "visible" }) }
+  if until is some(tick) { keys.push(Key { tick, value: "hidden" }) }
+  at_start = if from is none { "visible" } else { "hidden" }
+  at_end = if until is none { "visible" } else { "hidden" }
+  "<g visibility='{at_end}'>{@switch("visibility", at_start, keys)}{content}</g>"
 }
 
 // Where the grid is on the page.
@@ -148,11 +160,70 @@ fn module(plan: Plan, film: Film, home: Cell, legs: [Leg]) -> Text {
   "<use href='#module' transform='translate({point(end)})' fill='{color}'>{glide}{recolor}</use>"
 }
 
+// The way that a module is about to go, and where it will land.
+fn trail(film: Film, leg: Leg) -> Text {
+  points = leg.waypoints.map(waypoint => point(waypoint.cell)).join(" ")
+  content = "<polyline class='trail' points='{points}'/>{stamp("landing", leg.last().cell)}"
+  film.show(content, leg.first().tick, leg.last().tick)
+}
+
+fn stamp(id: Str, cell: Cell) -> Text { "<use href='#{id}' x='{cell.x}' y='{cell.y}'/>" }
+
 fn scene(plan: Plan, film: Film, legs: [Leg]) -> Text {
-  var parts = plan.target.map(cell => "<use href='#goal' x='{cell.x}' y='{cell.y}'/>")
+  var parts = plan.target.map(cell => stamp("goal", cell))
+  parts.append(legs.map(leg => trail(film, leg)))
+
   var legs_by_module = List.filled(plan.start.size, List<Leg>())
   for leg in legs { legs_by_module[leg.module].push(leg) }
   for i, home in plan.start.keys() { parts.push(module(plan, film, home, legs_by_module[i])) }
+
+  if not plan.is_complete() {
+    crosses = plan.target.difference(plan.occupied).map(cell => stamp("unfilled", cell))
+    parts.push(film.show(crosses.join(""), film.ticks))
+  }
+
+  parts.join("\n")
+}
+
+// The title, which counts the trips and then says how the plan turned out.
+fn captions(plan: Plan, film: Film, legs: [Leg]) -> Text {
+  opening = caption(plan.start.size.with_noun("module", "modules"), text_color)
+  var parts: List<Text> = [film.show(opening, until: 0)]
+  for i, leg in legs {
+    until = legs.get(i + 1).map(next => next.first().tick) else film.ticks
+    parts.push(
+      film.show(caption("Trip {i + 1} of {legs.size}", text_color), leg.first().tick, until)
+    )
+  }
+
+  outcome = if plan.is_complete() { Status.placed } else { Status.stranded }
+  parts.push(film.show(caption(report.headline(plan), outcome.color), film.ticks))
+  parts.join("\n")
+}
+
+fn caption(words: Str, color: Str) -> Text { "<text class='caption' fill='{color}'>{words}</text>" }
+
+// A key to the colors, centered on the origin.
+fn legend(plan: Plan) -> Text {
+  var entries: List<(Str, Str, Str)> = [
+    ("module", Status.waiting.color, Status.waiting.label),
+    ("module", moving_color, "moving"),
+    ("module", Status.placed.color, Status.placed.label),
+    ("goal", "none", "target"),
+  ]
+
+  if not plan.is_complete() {
+    entries.push(("module", Status.stranded.color, Status.stranded.label))
+    entries.push(("unfilled", "none", "unfilled"))
+  }
+
+  var parts = List<Text>()
+  for i, (id, color, label) in entries {
+    x = legend_spacing * i - legend_spacing * entries.size / 2 + margin
+    parts.push("<use href='#{id}' fill='{color}' transform='translate({x} 0) scale(20)'/>")
+    parts.push("<text x='{x + 18}' y='5' font-size='16' fill='{text_color}'>{label}</text>")
+  }
+
   parts.join("\n")
 }
 
@@ -168,17 +239,29 @@ pub fn render(plan: Plan, seconds: F64?) -> Text {
     {definitions}
     <rect width='{page_width}' height='{height}' fill='#111827'/>
     {stage.frame(scene(plan, film, legs))}
+    <g transform='translate({page_width / 2} {header_height / 2})'>
+    {captions(plan, film, legs)}
+    </g>
+    <g transform='translate({page_width / 2} {height - F64(footer_height / 2)})'>
+    {legend(plan)}
+    </g>
     </svg>
 
     """
 }
 
 const definitions = """
+  <style>
+  .caption \{ font-size: 26px; text-anchor: middle; dominant-baseline: central }
+  .trail \{ fill: none; stroke: #ffffff; stroke-opacity: 0.55; stroke-width: 0.14px; stroke-linecap: round; stroke-dasharray: 0 0.333 }
+  </style>
   <defs>
   <pattern id='floor' x='-0.5' y='-0.5' width='1' height='1' patternUnits='userSpaceOnUse'>
   <rect x='0.03' y='0.03' width='0.94' height='0.94' rx='0.08' fill='#1a2335'/>
   </pattern>
   <rect id='goal' x='-0.38' y='-0.38' width='0.76' height='0.76' rx='0.1' fill='#183d46' stroke='#2a8c82' stroke-width='0.05'/>
+  <rect id='landing' x='-0.4' y='-0.4' width='0.8' height='0.8' rx='0.1' fill='none' stroke='#ffffff' stroke-width='0.07'/>
+  <path id='unfilled' d='M-0.25,-0.25l0.5,0.5m0,-0.5l-0.5,0.5' stroke='{Status.stranded.color}' stroke-width='0.12' stroke-linecap='round'/>
   <g id='module'>
   <rect x='-0.485' y='-0.485' width='0.97' height='0.97' rx='0.14'/>
   <rect x='-0.3' y='-0.3' width='0.6' height='0.6' rx='0.1' fill='#000000' opacity='0.16'/>

@@ -113,3 +113,18 @@ test "only a complete plan repeats" {
   expect render(planner.make(squares("##"), squares("#/#")), none).contains("indefinite")
   expect not render(planner.make(squares("#"), squares(".#")), none).contains("indefinite")
 }
+
+test "each trip has a trail and a caption" {
+  picture = render(planner.make(squares("###"), squares("#/#/#")), none)
+  expect picture.count("class='trail'") == 2
+  expect picture.contains(">Trip 1 of 2<") and picture.contains(">Trip 2 of 2<")
+  expect not picture.contains("href='#unfilled'") and not picture.contains("stranded")
+}
+
+test "a stuck plan ends with its stranded modules and unfilled squares marked" {
+  picture = render(Plan(squares("##"), squares(".##")), none)
+  expect picture.contains("translate(0,0)' fill='{Status.stranded.color}'")
+  expect picture.contains("translate(1,0)' fill='{Status.placed.color}'")
+  expect picture.count("<use href='#unfilled' x=") == 1
+  expect picture.contains("<use href='#unfilled' x='2' y='0'/>")
+}
