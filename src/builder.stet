@@ -30,10 +30,17 @@ fn Progress.safe_vacancies(self, leaving: Cell? = none) -> Set<Cell> {
   })
 }
 
-// A trip that takes a module from outside the target to a square of it.
+// A trip that takes a module from outside the target to a square of it. The most enclosed squares
+// come first. Just filling the nearest would grow long arms, which later trips have to go around.
 fn Progress.delivery(self) -> Trip? {
-  surface.first_route(@robot, @free.filter(cell => not @target.has(cell)), @safe_vacancies())
+  movers = @free.filter(cell => not @target.has(cell))
+  safe = @safe_vacancies()
+  most = try safe.map(cell => @enclosure(cell)).max()
+  surface.first_route(@robot, movers, safe.filter(cell => @enclosure(cell) == most))
+    else surface.first_route(@robot, movers, safe)
 }
+
+fn Progress.enclosure(self, cell: Cell) -> Int { cell.surroundings().count(it => @robot.has(it)) }
 
 // A trip that moves a module from one target square to another, to release the modules that are out
 // of place. Those may be holding a part of the robot that's apart from the core, so such parts go

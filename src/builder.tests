@@ -51,3 +51,8 @@ test "modules that are in place move when they hang from one that isn't" {
 test "a wall is opened elsewhere when its last gap can't be filled from inside" {
   expect built("##.####/#...#/#...#/#####", "#####/#.#.#/#...#/#####").is_complete()
 }
+
+test "a notch is filled before a nearer square that would stick out" {
+  plan = built("..##/.####/.#.##", "/#####/.####")
+  expect plan.is_complete() and landings(plan)[0] == cell(2, 2)
+}
