@@ -1,4 +1,4 @@
-// blockbot START TARGET [-o FILE] [--seconds N]
+// blockbot START TARGET [-o FILE] [--seconds N] [--no-unwind]
 import cli
 import io
 import system
@@ -14,6 +14,7 @@ data Options {
   target: cli.File,   // the shape to build, drawn on the same grid
   out: cli.File?,     // save the SVG here, instead of printing it
   seconds: Seconds?,  // how long all the moves take
+  no_unwind: Bool,    // stop where the plan gets stuck, instead of unwinding the shapes
 }
 
 type Seconds = Int where it >= 1, "has to be at least 1"
@@ -48,7 +49,7 @@ fn run(options: Options) -> u8 {
     fail Failure.bad_input("the start has {modules}, but the target has {target.size}")
   }
 
-  plan = planner.make(start, target)
+  plan = planner.make(start, target, may_unwind: not options.no_unwind)
   picture = svg.render(plan, options.seconds.map(seconds => F64(seconds)))
   io.save_or_print(options.out?.path(), add => add(picture)) catch e {
     fail Failure.output_lost(e.unquoted())

@@ -1,5 +1,8 @@
 // These tests run the real main on a simulated machine.
-import server/scenarios { CommandResult, read_file, run_command }
+import server/scenarios { CommandResult, read_file, run_command, write_file }
+
+const spiral: [u8] = embed "../examples/spiral.txt"
+const frame: [u8] = embed "../examples/frame.txt"
 
 fn with_tool(scene: fn()) {
   files = [
@@ -51,6 +54,17 @@ test "a plan that's stuck shows where, and exits with 1" with scenarios {
     outcome = run_command("one other")
     expect outcome.exit_code == 1
     expect outcome.stderr.contains("A lone module has nothing to move along.\n\no.+\n")
+  })
+}
+
+test "the spiral gets stuck only with --no-unwind" with scenarios {
+  with_tool(() => {
+    write_file("spiral", spiral)
+    write_file("frame", frame)
+    expect run_command("spiral frame").exit_code == 0
+    outcome = run_command("spiral frame --no-unwind")
+    expect outcome.exit_code == 1 and outcome.stderr.starts_with("Stuck after ")
+    expect outcome.stdout.contains(">Stuck after ")
   })
 }
 

@@ -5,11 +5,11 @@ import ./plan { Plan, Trip }
 import ./unwinder
 
 // Returns a complete plan, or else one that goes as far as building from the start does.
-pub fn make(start: Set<Cell>, target: Set<Cell>) -> Plan {
+pub fn make(start: Set<Cell>, target: Set<Cell>, may_unwind: Bool = true) -> Plan {
   claim result.start == start and result.target == target
 
   trips = shorter_way(start, target)
-    else unwound_way(start, target)
+    else (if may_unwind { unwound_way(start, target) } else { none })
     else builder.build(start, target).trips
   var plan = Plan(start, target)
   for trip in trips {
