@@ -19,24 +19,29 @@ fn Progress.new(robot: Set<Cell>, target: Set<Cell>) -> Progress {
   Progress { robot, target, placed, core, free: bottlenecks.farthest_free(robot, core.keys()) }
 }
 
-// The empty target squares beside the core that are safe to fill. One isn't safe if it's the last
-// way to or from another square that still has to be filled or emptied.
+// The empty target squares that are safe to fill. One isn't safe if it's the last way to or from
+// another square that still has to be filled or emptied.
 fn Progress.safe_vacancies(self, leaving: Cell? = none) -> Set<Cell> {
   walls = @placed.filter(cell => cell != leaving)
   both = @robot.union(@target)
   doorways = bottlenecks.between(both.difference(walls), grid.padded(both).difference(walls))
-  @target.difference(@robot).filter(cell => {
-    not doorways.has(cell) and cell.neighbors().any(side => @core.has(side) and side != leaving)
-  })
+  @target.difference(@robot).difference(doorways)
+}
+
+fn Progress.beside_core(self, cells: Set<Cell>, leaving: Cell? = none) -> Set<Cell> {
+  cells.filter(cell => cell.neighbors().any(side => @core.has(side) and side != leaving))
 }
 
 // A trip that takes a module from outside the target to a square of it. The most enclosed squares
-// come first. Just filling the nearest would grow long arms, which later trips have to go around.
+// beside the core come first. Just filling the nearest would grow long arms, which later trips have
+// to go around.
 fn Progress.delivery(self) -> Trip? {
   movers = @free.filter(cell => not @target.has(cell))
   safe = @safe_vacancies()
-  most = try safe.map(cell => @enclosure(cell)).max()
-  surface.first_route(@robot, movers, safe.filter(cell => @enclosure(cell) == most))
+  frontier = @beside_core(safe)
+  most = frontier.map(cell => @enclosure(cell)).max()
+  surface.first_route(@robot, movers, frontier.filter(cell => @enclosure(cell) == most))
+    else surface.first_route(@robot, movers, frontier)
     else surface.first_route(@robot, movers, safe)
 }
 
@@ -52,7 +57,7 @@ fn Progress.rearrangement(self, pinned: Set<Cell>) -> Trip? {
     .sorted_by(cell => if @core.has(cell) { depths[cell] } else { 0 })
 
   for mover in surface.with_access(@robot, movers, @target.difference(@robot)) {
-    goals = @safe_vacancies(leaving: mover)
+    goals = @beside_core(@safe_vacancies(leaving: mover), leaving: mover)
     if surface.first_route(@robot, [mover], goals) is some(trip) { return trip }
   }
 

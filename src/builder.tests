@@ -1,4 +1,4 @@
-import ./helpers { cell, squares }
+import ./helpers { cell, double_spiral, squares }
 
 fn built(start: Str, target: Str) -> Plan { build(squares(start), squares(target)) }
 
@@ -55,4 +55,9 @@ test "a wall is opened elsewhere when its last gap can't be filled from inside" 
 test "a notch is filled before a nearer square that would stick out" {
   plan = built("..##/.####/.#.##", "/#####/.####")
   expect plan.is_complete() and landings(plan)[0] == cell(2, 2)
+}
+
+test "the target is built onto modules that are out of place, when the core offers no way" {
+  frame = "###########/" + "#.........#/".repeat(8) + "###########"
+  expect build(squares(frame), double_spiral()).is_complete()
 }

@@ -2,7 +2,7 @@
 import server/scenarios { CommandResult, read_file, run_command, write_file }
 
 const spiral: [u8] = embed "../examples/spiral.txt"
-const frame: [u8] = embed "../examples/frame.txt"
+const house: [u8] = embed "../examples/house.txt"
 
 fn with_tool(scene: fn()) {
   files = [
@@ -60,9 +60,9 @@ test "a plan that's stuck shows where, and exits with 1" with scenarios {
 test "the spiral gets stuck only with --no-unwind" with scenarios {
   with_tool(() => {
     write_file("spiral", spiral)
-    write_file("frame", frame)
-    expect run_command("spiral frame").exit_code == 0
-    outcome = run_command("spiral frame --no-unwind")
+    write_file("house", house)
+    expect run_command("spiral house").exit_code == 0
+    outcome = run_command("spiral house --no-unwind")
     expect outcome.exit_code == 1 and outcome.stderr.starts_with("Stuck after ")
     expect outcome.stdout.contains(">Stuck after ")
   })

@@ -1,10 +1,0 @@
-###########
-#.........#
-#.........#
-#.........#
-#.........#
-#.........#
-#.........#
-#.........#
-#.........#
-###########
