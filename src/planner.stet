@@ -31,15 +31,17 @@ fn shorter_way(start: Set<Cell>, target: Set<Cell>) -> List<Trip>? {
   if forward.is_complete() { forward.trips } else { none }
 }
 
-// Unwinds both shapes, twice as far each time, until one can be built from the other. The plan ends
-// by undoing the target's unwinding.
+// Unwinds either shape or both, twice as far each time, until one can be built from the other. The
+// plan ends by undoing the target's unwinding.
 fn unwound_way(start: Set<Cell>, target: Set<Cell>) -> List<Trip>? {
   var length = 1
   loop {
-    opening = unwinder.unwind(start, length)
-    ending = unwinder.unwind(target, length)
-    if shorter_way(opening.occupied, ending.occupied) is some(middle) {
-      return opening.trips + middle + undone(ending.trips)
+    for (start_length, target_length) in [(length, 0), (0, length), (length, length)] {
+      opening = unwinder.unwind(start, start_length)
+      ending = unwinder.unwind(target, target_length)
+      if shorter_way(opening.occupied, ending.occupied) is some(middle) {
+        return opening.trips + middle + undone(ending.trips)
+      }
     }
 
     if length >= start.size { return none }

@@ -70,3 +70,11 @@ test "a lone module is stuck unless it's already there" {
   expect not make(squares("#"), squares(".#")).is_complete()
   expect make(squares(".#"), squares(".#")).is_complete()
 }
+
+const house: Str = embed "../examples/house.txt"
+
+test "the target grows no tail when unwinding the start is enough" {
+  plan = make(double_spiral(), squares(house.replace("\n", "/")))
+  expect plan.is_complete()
+  expect plan.trips.all(trip => trip[trip.size - 1].x <= 13)  // That's the house's right edge.
+}
