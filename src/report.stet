@@ -16,7 +16,7 @@ pub fn summary(plan: Plan) -> Text {
   reason = if plan.occupied.size == 1 {
     "A lone module has nothing to move along."
   } else {
-    "No module that can leave has a route to a square that's safe to fill."
+    "The planner found no way to bring another module to a square that's safe to fill."
   }
 
   """

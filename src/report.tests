@@ -9,7 +9,7 @@ test "a complete plan takes one line" {
 test "an unfinished plan shows what's left to do" {
   expect summary(Plan(squares("/.###"), squares("/...#/...#/...#"))) == """
     Stuck after 0 moves in 0 trips, with 2 squares unfilled.
-    No module that can leave has a route to a square that's safe to fill.
+    The planner found no way to bring another module to a square that's safe to fill.
 
     oo#
     ..+
