@@ -1,8 +1,30 @@
 #!/bin/sh
-# Runs the built program, $PROGRAM, in an empty folder.
+# Runs the built program, $PROGRAM, in an empty folder, on shapes far larger than a talk needs.
 set -eu
 
-printf '###\n' > bar
-printf '##\n#.\n' > hook
-"$PROGRAM" bar hook 2>&1 | grep -q Complete
-"$PROGRAM" --help | grep -q usage
+# Prints a solid rectangle: width, height, and how far it is from the left edge.
+rectangle() {
+  awk -v width="$1" -v height="$2" -v left="$3" 'BEGIN {
+    for (x = 0; x < left + width; x++) row = row (x < left ? "." : "#")
+    for (y = 0; y < height; y++) print row
+  }'
+}
+
+rectangle 32 32 0 > square
+rectangle 128 8 30 > bar
+"$PROGRAM" square bar -o plan.svg 2> summary
+grep -q '^Complete: ' summary
+test "$(grep -c "^<use href='#module' transform" plan.svg)" = 1024
+test "$(tail -n 1 plan.svg)" = '</svg>'
+
+# The same drawings always give the same picture.
+"$PROGRAM" square bar 2> summary | cmp - plan.svg
+
+# A plan that's stuck still has a picture.
+rectangle 1 1 0 > here
+rectangle 1 1 5 > there
+code=0
+"$PROGRAM" here there > stuck.svg 2> summary || code=$?
+test "$code" = 1
+grep -q '^o\.\.\.\.+$' summary
+grep -q '>Stuck after ' stuck.svg
