@@ -16,3 +16,13 @@
 4. The number of modules never changes.
 5. A plan is called complete only when the occupied squares are exactly the target's.
 6. The animation shows the plan that was checked, move for move.
+
+## Other rules
+- A drawing with any other character, including a tab, is refused, with its line and column.
+- The SVG is never saved over one of the two drawings. It does replace any other file.
+- The summary and the map go to standard error, so standard output holds only the SVG.
+- The same drawings and options always give the same SVG.
+- A complete plan's animation repeats. A stuck one plays once, and stays on its last picture.
+- The animation holds the first shape for 1 second and the last for 3, on top of `--seconds`.
+- A viewer that can't animate shows the end of the plan.
+- A stuck plan shows the attempt that went forward from the start, with no unwinding.
