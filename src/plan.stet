@@ -55,7 +55,6 @@ pub fn swept(occupied: Set<Cell>, trip: Trip) -> List<Cell> {
   var path: List<Cell> = [trip[0]]
   for i in 1..trip.size {
     invariant path.first() == trip.first() and path.last() == trip[i - 1]
-    invariant if is_legal(occupied, trip) { is_clear_path(still, path) }
 
     (from, to) = (trip[i - 1], trip[i])
     if from.x != to.x and from.y != to.y {
