@@ -51,10 +51,18 @@ pub fn swept(occupied: Set<Cell>, trip: Trip) -> List<Cell> {
   // It goes edge to edge, and never through another module.
   claim if is_legal(occupied, trip) { is_clear_path(grid.without(occupied, trip[0]), result) }
 
+  // It visits each stop in turn, with no detour.
+  claim if is_legal(occupied, trip) { visits_stops(result, trip) }
+
   still = grid.without(occupied, trip[0])
   var path: List<Cell> = [trip[0]]
   for i in 1..trip.size {
     invariant path.first() == trip.first() and path.last() == trip[i - 1]
+    invariant if is_legal(occupied, trip) {
+      path.size == steps_to(trip, i - 1) + 1 and every stop in 0..i {
+        steps_to(trip, stop) < path.size and path[steps_to(trip, stop)] == trip[stop]
+      }
+    }
 
     (from, to) = (trip[i - 1], trip[i])
     if from.x != to.x and from.y != to.y {
@@ -70,6 +78,19 @@ pub fn swept(occupied: Set<Cell>, trip: Trip) -> List<Cell> {
 
 spec fn is_clear_path(still: Set<Cell>, path: [Cell]) -> Bool {
   every i in 1..path.size { touches(path[i - 1], path[i]) and not still.has(path[i]) }
+}
+
+spec fn visits_stops(path: [Cell], trip: [Cell]) -> Bool {
+  path.size == steps_to(trip, trip.size - 1) + 1
+    and every stop in 0..trip.size { path.get(steps_to(trip, stop)) == trip[stop] }
+}
+
+// How many edges the module has crossed at this stop: one for each slide, and two for each swing.
+spec fn steps_to(trip: [Cell], stop: Int) -> Int {
+  claim result >= 0
+
+  if not (0 < stop < trip.size) { return 0 }
+  steps_to(trip, stop - 1) + if touches(trip[stop - 1], trip[stop]) { 1 } else { 2 }
 }
 
 pub fn Plan.new(start: Set<Cell>, target: Set<Cell>) -> Plan {
