@@ -21,6 +21,9 @@ pub type Plan {
   // No module is lost, and no two end up in one square.
   claim @occupied.size == @start.size
 
+  // The module that moved is never left behind, so the whole robot is one piece after each trip.
+  claim @trips.is_empty() or is_one_piece(@occupied)
+
 spec fn is_legal(occupied: Set<Cell>, trip: Trip) -> Bool {
   still = grid.without(occupied, trip[0])
   occupied.has(trip[0]) and is_one_piece(still) and every i in 1..trip.size {
@@ -100,6 +103,7 @@ pub fn Plan.new(start: Set<Cell>, target: Set<Cell>) -> Plan {
 }
 
 pub fn Plan.add(edit self, trip: Trip) {
+  claim succeeds == is_legal(old @occupied, trip)
   claim if fails { identical(self, old self) } else { @trips == old @trips + [trip] }
   claim @start == old @start and @target == old @target
 
@@ -112,6 +116,9 @@ pub fn Plan.add(edit self, trip: Trip) {
 
   @occupied = after_trip(@occupied, trip)
   @trips.push(trip)
+
+  // The last move ends beside a module that stayed still.
+  proof rules.landing_joins(still, trip[trip.size - 1], @occupied)
 }
 
 pub fn Plan.is_complete(self) -> Bool {

@@ -26,6 +26,17 @@ pub spec fn is_one_piece(cells: Set<Cell>) -> Bool {
   }
 }
 
+// A module that lands beside one piece makes one larger piece.
+pub proof fn landing_joins(still: Set<Cell>, landing: Cell, after: Set<Cell>) {
+  require is_one_piece(still), any other in still { touches(other, landing) }
+  require every cell: Cell { after.has(cell) == (still.has(cell) or cell == landing) }
+  claim is_one_piece(after)
+
+  prove every side: Set<Cell> {
+    if cuts_no_joint(side, after) { cuts_no_joint(side, still) }
+  }
+}
+
 // One step to a free square, along two modules that are side by side.
 pub spec fn is_slide(still: Set<Cell>, from: Cell, to: Cell) -> Bool {
   touches(from, to) and not still.has(to) and any first in still {
@@ -72,17 +83,24 @@ fn has_both(still: Set<Cell>, a: Cell, b: Cell, dx: Int, dy: Int) -> Bool {
 
 // This doesn't use the searches in grid.stet, so that it can catch the planner's mistakes.
 pub fn holds_together(cells: Set<Cell>) -> Bool {
-  claim if result { is_one_piece(cells) }
+  claim result == is_one_piece(cells)
 
   if cells.is_empty() { return true }
   first = cells.key_at(0)
   var reached = Set.of([first]), next = 0
   while next < reached.size {
     invariant every cell in reached { cells.has(cell) and is_joined(cells, first, cell) }
+    invariant reached.has(first) and 0 <= next <= reached.size
+    invariant every i in 0..next { has_neighbors(reached, cells, reached.key_at(i)) }
 
     cell = reached.key_at(next)
-    for neighbor in cell.neighbors() {
+    for side, neighbor in cell.neighbors() {
       invariant every other in reached { cells.has(other) and is_joined(cells, first, other) }
+      invariant reached.has(first) and next < reached.size and reached.key_at(next) == cell
+      invariant every i in 0..next { has_neighbors(reached, cells, reached.key_at(i)) }
+      invariant every done in cell.neighbors()[..side] {
+        if cells.has(done) { reached.has(done) }
+      }
 
       if cells.has(neighbor) { reached.add(neighbor) }
     }
@@ -90,11 +108,18 @@ pub fn holds_together(cells: Set<Cell>) -> Bool {
     next += 1
   }
 
+  prove cuts_no_joint(reached, cells)
   reached.has_all(cells)
 }
 
 spec fn is_joined(cells: Set<Cell>, a: Cell, b: Cell) -> Bool {
   every side: Set<Cell> {
     if cuts_no_joint(side, cells) { side.has(a) == side.has(b) }
+  }
+}
+
+spec fn has_neighbors(reached: Set<Cell>, cells: Set<Cell>, cell: Cell) -> Bool {
+  every other in cells {
+    if touches(cell, other) { reached.has(other) }
   }
 }
