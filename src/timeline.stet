@@ -31,13 +31,95 @@ pub fn legs(checked: Plan) -> List<Leg> {
 }
 
 fn turns(path: [Cell], first_tick: Int) -> List<Waypoint> {
+  claim if not path.is_empty() { traces(result, path, first_tick) }
+
   var waypoints = List<Waypoint>()
   for i, cell in path {
+    invariant waypoints.is_empty() == (i == 0)
+    invariant if i > 0 {
+      done = waypoints[waypoints.size - 1].tick - first_tick
+      0 <= done < i
+        and (i < path.size or done == i - 1)
+        and waypoints[0] == Waypoint { tick: first_tick, cell: path[0] }
+        and waypoints[waypoints.size - 1].cell == path[done]
+        and every at in done + 1..i { goes_straight(path, at) }
+    }
+
+    invariant every k in 1..waypoints.size {
+      is_run(waypoints[k - 1], waypoints[k], path, first_tick)
+    }
+
     is_straight = 0 < i < path.size - 1
       and path[i + 1] == cell.shifted(cell.x - path[i - 1].x, cell.y - path[i - 1].y)
 
-    if not is_straight { waypoints.push(Waypoint { tick: first_tick + i, cell }) }
+    if not is_straight {
+      waypoints.push(Waypoint { tick: first_tick + i, cell })
+      prove if i > 0 {
+        is_run(waypoints[waypoints.size - 2], waypoints[waypoints.size - 1], path, first_tick)
+      } by {
+        straight_run(waypoints[waypoints.size - 2], waypoints[waypoints.size - 1], path, first_tick)
+      }
+    }
   }
 
   waypoints
+}
+
+// A module that moves evenly from each waypoint to the next goes along the whole path, a square in
+// each tick.
+spec fn traces(waypoints: [Waypoint], path: [Cell], first_tick: Int) -> Bool {
+  waypoints.first() is some(first)
+    and waypoints.last() is some(last)
+    and first.tick == first_tick
+    and last.tick == first_tick + path.size - 1
+    and first.cell == path.first()
+    and last.cell == path.last()
+    and every i in 1..waypoints.size { is_run(waypoints[i - 1], waypoints[i], path, first_tick) }
+}
+
+spec fn is_run(from: Waypoint, to: Waypoint, path: [Cell], first_tick: Int) -> Bool {
+  from.tick < to.tick and every tick in from.tick..=to.tick {
+    path.get(tick - first_tick) is some(cell) and is_shown_at(from, to, tick, cell)
+  }
+}
+
+// Whether moving evenly between two waypoints, as a browser does, puts a module on this square.
+spec fn is_shown_at(from: Waypoint, to: Waypoint, tick: Int, cell: Cell) -> Bool {
+  (elapsed, whole) = (tick - from.tick, to.tick - from.tick)
+  (cell.x - from.cell.x) * whole == (to.cell.x - from.cell.x) * elapsed
+    and (cell.y - from.cell.y) * whole == (to.cell.y - from.cell.y) * elapsed
+}
+
+spec fn goes_straight(path: [Cell], at: Int) -> Bool {
+  0 < at < path.size - 1
+    and path[at + 1].x - path[at].x == path[at].x - path[at - 1].x
+    and path[at + 1].y - path[at].y == path[at].y - path[at - 1].y
+}
+
+proof fn straight_run(from: Waypoint, to: Waypoint, path: [Cell], first_tick: Int) {
+  require first_tick <= from.tick < to.tick < first_tick + path.size
+  require from.cell == path[from.tick - first_tick], to.cell == path[to.tick - first_tick]
+  require every at in from.tick - first_tick + 1..to.tick - first_tick { goes_straight(path, at) }
+  claim is_run(from, to, path, first_tick)
+
+  start = from.tick - first_tick
+  prove every tick in from.tick..=to.tick {
+    is_shown_at(from, to, tick, path[tick - first_tick])
+  } by {
+    even_steps(path, start, tick - from.tick)
+    even_steps(path, start, to.tick - from.tick)
+  }
+}
+
+proof fn even_steps(path: [Cell], start: Int, count: Int) {
+  require 0 <= start < path.size - 1, 0 <= count < path.size - start
+  require every at in start + 1..start + count { goes_straight(path, at) }
+  claim path[start + count].x - path[start].x == count * (path[start + 1].x - path[start].x)
+  claim path[start + count].y - path[start].y == count * (path[start + 1].y - path[start].y)
+
+  if count >= 2 {
+    even_steps(path, start, count - 1)
+    even_steps(path, start, count - 2)
+    prove goes_straight(path, start + count - 1)
+  }
 }
