@@ -24,14 +24,14 @@ pub type Plan {
   // The module that moved is never left behind, so the whole robot is one piece after each trip.
   claim @trips.is_empty() or is_one_piece(@occupied)
 
-spec fn is_legal(occupied: Set<Cell>, trip: Trip) -> Bool {
+pub spec fn is_legal(occupied: Set<Cell>, trip: Trip) -> Bool {
   still = grid.without(occupied, trip[0])
   occupied.has(trip[0]) and is_one_piece(still) and every i in 1..trip.size {
     is_slide(still, trip[i - 1], trip[i]) or is_swing(still, trip[i - 1], trip[i])
   }
 }
 
-spec fn replayed(start: Set<Cell>, trips: [Trip]) -> Set<Cell> {
+pub spec fn replayed(start: Set<Cell>, trips: [Trip]) -> Set<Cell> {
   trip = trips.last() else return start
   after_trip(replayed(start, trips[..trips.size - 1]), trip)
 }
@@ -79,11 +79,11 @@ pub fn swept(occupied: Set<Cell>, trip: Trip) -> List<Cell> {
   path
 }
 
-spec fn is_clear_path(still: Set<Cell>, path: [Cell]) -> Bool {
+pub spec fn is_clear_path(still: Set<Cell>, path: [Cell]) -> Bool {
   every i in 1..path.size { touches(path[i - 1], path[i]) and not still.has(path[i]) }
 }
 
-spec fn visits_stops(path: [Cell], trip: [Cell]) -> Bool {
+pub spec fn visits_stops(path: [Cell], trip: [Cell]) -> Bool {
   path.size == steps_to(trip, trip.size - 1) + 1
     and every stop in 0..trip.size { path.get(steps_to(trip, stop)) == trip[stop] }
 }

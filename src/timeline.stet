@@ -1,7 +1,7 @@
 // Works out which module is where at each moment of a plan. Time is in ticks, and a moving module
 // crosses one square in each.
 import ./grid { Cell }
-import ./plan { Plan }
+import ./plan { Plan, Trip, replayed }
 
 const ticks_between_trips = 2
 
@@ -17,8 +17,46 @@ pub fn Leg.first(self) -> Waypoint { @waypoints[0] }
 pub fn Leg.last(self) -> Waypoint { @waypoints[@waypoints.size - 1] }
 
 pub fn legs(checked: Plan) -> List<Leg> {
+  spec homes = checked.start.keys()
+
+  // There's a leg for each trip, which shows its moves and nothing else.
+  claim result.size == checked.trips.size
+  claim every i in 0..result.size {
+    shows_trip(result[i], replayed(checked.start, checked.trips[..i]), checked.trips[i])
+  }
+
+  // Only one module moves at a time, and it sets off from where it was last seen.
+  claim takes_turns(result)
+  claim every i in 0..result.size {
+    begins_at_module(result[i], places_after(homes, result[..i]))
+  }
+
+  // Between legs, each square that the plan occupies has just one module, and no other has any.
+  claim every i in 0..=result.size {
+    fills_once(places_after(homes, result[..i]), replayed(checked.start, checked.trips[..i]))
+  }
+
   var found = List<Leg>(), occupied = checked.start, places = checked.start.keys(), tick = 0
-  for trip in checked.trips {
+  for done, trip in checked.trips {
+    invariant found.size == done and places == places_after(homes, found)
+    invariant identical(occupied, replayed(checked.start, checked.trips[..done]))
+    invariant takes_turns(found)
+    invariant if found.last() is some(last) {
+      last.waypoints.last() is some(end) and end.tick < tick
+    } else {
+      tick == 0
+    }
+
+    invariant every i in 0..done {
+      shows_trip(found[i], replayed(checked.start, checked.trips[..i]), checked.trips[i])
+    }
+
+    invariant every i in 0..done { begins_at_module(found[i], places_after(homes, found[..i])) }
+    invariant fills_once(places, occupied)
+    invariant every i in 0..=done {
+      fills_once(places_after(homes, found[..i]), replayed(checked.start, checked.trips[..i]))
+    }
+
     module = places.find(trip[0]) else panic("a checked trip begins at a module")
     leg = Leg { module, waypoints: turns(plan.swept(occupied, trip), tick) }
     occupied = plan.after_trip(occupied, trip)
@@ -63,6 +101,48 @@ fn turns(path: [Cell], first_tick: Int) -> List<Waypoint> {
   }
 
   waypoints
+}
+
+// The leg goes edge to edge through each of the trip's stops, with no detour, and never through
+// another module.
+spec fn shows_trip(leg: Leg, occupied: Set<Cell>, trip: Trip) -> Bool {
+  leg.waypoints.first() is some(first) and any path: List<Cell> {
+    traces(leg.waypoints, path, first.tick)
+      and plan.visits_stops(path, trip)
+      and plan.is_clear_path(grid.without(occupied, trip[0]), path)
+  }
+}
+
+// The first leg begins at tick 0, and each of the others after the one before it has ended.
+spec fn takes_turns(legs: [Leg]) -> Bool {
+  every i in 0..legs.size {
+    legs[i].waypoints.first() is some(first)
+      and if i == 0 {
+        first.tick == 0
+      } else {
+        legs[i - 1].waypoints.last() is some(previous) and previous.tick < first.tick
+      }
+  }
+}
+
+spec fn begins_at_module(leg: Leg, places: [Cell]) -> Bool {
+  leg.waypoints.first() is some(first) and places.get(leg.module) == first.cell
+}
+
+// Where each module is, by its number, once these legs have been shown.
+spec fn places_after(homes: [Cell], legs: [Leg]) -> [Cell] {
+  claim result.size == homes.size
+
+  leg = legs.last() else return homes
+  before = places_after(homes, legs[..legs.size - 1])
+  end = leg.waypoints.last() else return before
+  if 0 <= leg.module < before.size { before.with_item_at(leg.module, end.cell) } else { before }
+}
+
+spec fn fills_once(places: [Cell], occupied: Set<Cell>) -> Bool {
+  (every cell: Cell { places.has(cell) == occupied.has(cell) }) and every i in 0..places.size {
+    every j in 0..i { places[i] != places[j] }
+  }
 }
 
 // A module that moves evenly from each waypoint to the next goes along the whole path, a square in
