@@ -42,6 +42,30 @@ fn read_shape(file: cli.File, out: cli.File?) -> Set<Cell> {
 
 // Returns 0 for a complete plan, and 1 for one that got stuck.
 fn run(options: Options) -> u8 {
+  // There's one plan, from the first drawing to the second.
+  claim planner.make.calls.size <= 1
+  claim before planner.make(start, target, _) {
+    (any read_shape(file, _) returned shape {
+      identical(file, options.start) and identical(shape, start)
+    })
+      and any read_shape(file, _) returned shape {
+        identical(file, options.target) and identical(shape, target)
+      }
+  }
+
+  // The picture, the summary and the exit code are all about that plan.
+  claim before svg.render(drawn, _) { last planner.make returned made and identical(made, drawn) }
+  claim before io.print_error(words) {
+    last planner.make returned made and report.gives_verdict(words, made)
+  }
+
+  claim if succeeds {
+    io.save_or_print returned _
+      and io.print_error called
+      and last planner.make returned made
+      and result == if made.is_complete() { 0 } else { 1 }
+  }
+
   start = read_shape(options.start, options.out)
   target = read_shape(options.target, options.out)
   if start.size != target.size {
@@ -64,6 +88,9 @@ fn report_error(exit_code: u8, message: Str) -> u8 {
 }
 
 fn main() -> u8 {
+  // No failure exits with a plan's code.
+  claim if result <= 1 and not cli.report called { last run returned code and code == result }
+
   options = cli.read<Options>("blockbot") catch e { return cli.report(e) }
   run(options) catch failure {
     match failure {

@@ -2,7 +2,14 @@
 import ./grid { Bounds, Cell }
 import ./plan { Plan }
 
+// Whether the words begin by calling the plan complete if it is, and stuck if it isn't.
+pub spec fn gives_verdict(words: [u8], plan: Plan) -> Bool {
+  words.starts_with(if plan.is_complete() { "Complete" } else { "Stuck" })
+}
+
 pub fn headline(plan: Plan) -> Text {
+  claim gives_verdict(result, plan)
+
   moves =
     "{plan.move_count().with_noun("move", "moves")} in {plan.trips.size.with_noun("trip", "trips")}"
   if plan.is_complete() { return "Complete: {moves}" }
@@ -12,6 +19,8 @@ pub fn headline(plan: Plan) -> Text {
 
 // The headline, and for a plan that got stuck, why and where.
 pub fn summary(plan: Plan) -> Text {
+  claim gives_verdict(result, plan)
+
   if plan.is_complete() { return "{headline(plan)}." }
   reason = if plan.occupied.size == 1 {
     "A lone module has nothing to move along."
