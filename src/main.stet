@@ -25,6 +25,17 @@ Options is cli.Cli {
 
 type Failure = bad_input(Text) | output_lost(Text)
 
+// The SVG is saved only to a file that was found to be neither of the drawings.
+claim before io.save_or_print(out, _) {
+  if out is some(path) {
+    last cli.read<Options>(_, _, _, _, _) returned options
+      and io.is_same_file(options.start.path(), path) returned false
+      and io.is_same_file(options.target.path(), path) returned false
+  }
+}
+
+claim never uses files except [files.read, io.save_or_print]
+
 fn read_shape(file: cli.File, out: cli.File?) -> Set<Cell> {
   text = io.read_text(file.path()) catch e { fail Failure.bad_input(e.unquoted()) }
   if out is some(output) {
