@@ -54,8 +54,10 @@ fn Film.total_seconds(self) -> F64 { opening_seconds + @seconds + closing_second
 fn Film.key_time(self, tick: Int) -> Text {
   elapsed = if tick == 0 { 0.0 } else { @seconds * F64(tick) / F64(@ticks) }
 
-  // The digits grow with the plan, so that rounding never merges two ticks.
-  ((opening_seconds + elapsed) / @total_seconds()).to_fixed("{@ticks}".size + 3)
+  // The digits grow with the plan and with its length in seconds, so that rounding never merges two
+  // ticks or shortens a pause.
+  digits = max("{@ticks}".size, @total_seconds().to_fixed(0).size) + 3
+  ((opening_seconds + elapsed) / @total_seconds()).to_fixed(digits)
 }
 
 // The value that an attribute has at a tick.
