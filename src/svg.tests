@@ -2,6 +2,7 @@
 import random
 import ./helpers { cell, double_spiral, random_shape, squares }
 import ./planner
+import ./viewer { Point }
 
 // A module's movement between two of its keys.
 data Run { module: Int, begins: F64, ends: F64, from: Cell, to: Cell }
@@ -127,4 +128,43 @@ test "a stuck plan ends with its stranded modules and unfilled squares marked" {
   expect picture.contains("translate(1,0)' fill='{Status.placed.color}'")
   expect picture.count("<use href='#unfilled' x=") == 1
   expect picture.contains("<use href='#unfilled' x='2' y='0'/>")
+}
+
+test "a module fits in its square, and all that's used is defined" {
+  picture = render(Plan(squares("##"), squares(".##")), none)
+  shapes = viewer.read(picture).children.filter(it => it.name == "defs")[0].children
+  for reference in picture.split_text("href='#").list()[1..] {
+    expect shapes.count(shape => shape.get("id") == reference.cut('\'').0) == 1
+  }
+
+  body = shapes.filter(shape => shape.get("id") == "module")[0].children[0]
+  for (edge, length) in [("x", "width"), ("y", "height")] {
+    expect 0.9 <= body.number(length) <= 1.0 and body.number(edge) == -body.number(length) / 2.0
+  }
+}
+
+test "the whole floor is on the page, between the caption and the legend" {
+  shape = squares(each("#", "////.....##", "#".repeat(200), "#/".repeat(200)))
+  page = viewer.read(render(Plan(shape, shape), none))
+  [stage, header, key] = page.children.filter(it => it.name == "g")[..] else panic("no stage")
+  (x, y) = (stage.children[0].number("x"), stage.children[0].number("y"))
+  (width, height) = (stage.children[0].number("width"), stage.children[0].number("height"))
+  top_left = stage.placement().apply(Point { x, y })
+  bottom_right = stage.placement().apply(Point { x: x + width, y: y + height })
+  page_end = viewer.read_point(page.attributes["viewBox"].trim_prefix("0 0 "))
+  expect 0.0 <= top_left.x < bottom_right.x <= page_end.x
+
+  // The caption's letters are 26 pixels high, and the legend's squares are 20.
+  expect 13.0 <= header.placement().y <= top_left.y - 13.0
+  expect bottom_right.y + 10.0 <= key.placement().y <= page_end.y - 10.0
+}
+
+fn default_seconds(target: Str) -> F64 {
+  picture = render(planner.make(squares("##"), squares(target)), none)
+  between(picture, "dur='", "s'").to_float() else panic("not a duration")
+}
+
+test "unless a length is asked for, a short plan is brisk and a long one takes a minute" {
+  expect default_seconds(".##") == 4.333  // That's four ticks, and the two pauses.
+  expect default_seconds(".".repeat(200) + "##") == 64.0
 }
