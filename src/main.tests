@@ -3,6 +3,7 @@ import server/scenarios { CommandResult, read_file, run_command, write_file }
 
 const spiral: [u8] = embed "../examples/spiral.txt"
 const house: [u8] = embed "../examples/house.txt"
+const readme: Str = embed "../README.md"
 
 fn with_tool(scene: fn()) {
   files = [
@@ -14,6 +15,8 @@ fn with_tool(scene: fn()) {
   ]
   scenarios.run(main, autostart: false, files: files.map(x => (x.0, x.1.bytes)), scene)
 }
+
+fn read_drawing(bytes: [u8]) -> Set<Cell> { drawing.parse(bytes.utf8_lossy()) }
 
 fn refusal(message: Str) -> CommandResult {
   CommandResult { exit_code: 2, stderr: "blockbot: {message}\n" }
@@ -65,6 +68,26 @@ test "the spiral gets stuck only with --no-unwind" with scenarios {
     outcome = run_command("spiral house --no-unwind")
     expect outcome.exit_code == 1 and outcome.stderr.starts_with("Stuck after ")
     expect outcome.stdout.contains(">Stuck after ")
+  })
+}
+
+test "the README's stuck example is what's printed, and what's animated" with scenarios {
+  with_tool(() => {
+    write_file("house", house)
+    write_file("spiral", spiral)
+    (_, some(below)) = readme.cut_text(
+      "house.txt examples/spiral.txt --no-unwind -o out/stuck.svg\n\n"
+    ) else panic("the example is gone")
+
+    example = below.cut_text("\n## ").0.lines().map(line => "{line.trim_prefix("    ")}\n").join("")
+    expect run_command("house spiral --no-unwind -o stuck.svg")
+      == CommandResult { exit_code: 1, stderr: example }
+
+    // frames.tests checks what `render` draws.
+    stuck = planner.make(read_drawing(house), read_drawing(spiral), may_unwind: false)
+    expect read_file("stuck.svg") == svg.render(stuck, none)
+    expect run_command("house spiral --no-unwind")
+      == CommandResult { exit_code: 1, stdout: svg.render(stuck, none), stderr: example }
   })
 }
 

@@ -78,3 +78,13 @@ test "the target grows no tail when unwinding the start is enough" {
   expect plan.is_complete()
   expect plan.trips.all(trip => trip[trip.size - 1].x <= 13)  // That's the house's right edge.
 }
+
+test "a stuck plan is the attempt that went forward from the start" {
+  (start, target) = (squares(house.replace("\n", "/")), double_spiral())
+  for (from, to) in [(start, target), (target, start)] {
+    stuck = make(from, to, may_unwind: false)
+    expect not stuck.is_complete() and stuck.trips == builder.build(from, to).trips
+  }
+
+  expect not make(start, target, may_unwind: false).trips.is_empty()
+}

@@ -1,4 +1,6 @@
-import ./helpers { cell, squares }
+import random
+import ./helpers { cell, random_shape, squares }
+import ./planner
 
 test "a complete plan takes one line" {
   var plan = Plan(squares("/##"), squares(".#/.#"))
@@ -17,4 +19,23 @@ test "an unfinished plan shows what's left to do" {
 
     # in place   o out of place   + unfilled
     """
+}
+
+type RobotSize = Int where 2 <= it <= 12
+
+test "the map shows where the modules are after the last trip" (seed: u32, size: RobotSize) {
+  var rng = random.new(seed)
+  start = random_shape(edit rng, size, is_thin: true)
+  target = random_shape(edit rng, size, is_thin: true)
+  var plan = Plan(start, target)
+  for trip in planner.make(start, target).trips {
+    plan.add(trip)
+    both = plan.occupied.union(target)
+    corner = cell(both.map(it => it.x).min() else 0, both.map(it => it.y).min() else 0)
+    rows = map(plan).replace("\n", "/")
+    modules = squares(rows.replace("o", "#")).map(it => it.shifted(corner.x, corner.y))
+    goals = squares(rows.replace("+", "#")).map(it => it.shifted(corner.x, corner.y))
+    expect Set.of(modules) == plan.occupied and Set.of(goals) == target
+    expect plan.is_complete() or headline(plan).contains(", with {rows.count("+")} square")
+  }
 }
