@@ -1,4 +1,5 @@
 import ./helpers { cell, squares }
+import ./rules
 
 test "dots, spaces and blank lines all keep their place" {
   expect parse("\n .#\n ##  \n\n") == squares("/..#/.##")
@@ -18,4 +19,28 @@ test "a drawing that isn't one robot is refused" {
 test "any text is read or refused" (text: Text) {
   cells = parse(text) catch _ { return }
   expect cells.size == text.count("#")
+}
+
+type Mark = module | dot | space
+
+test "a drawing is read square for square, and accepted just when it's one piece" (
+  rows: [[Mark; 3]; 3],
+) {
+  var text = "", cells = Set<Cell>()
+  for y, row in rows {
+    for x, mark in row {
+      text.add(["#", ".", " "][Int(mark)])
+      if mark == :module { cells.add(cell(x, y)) }
+    }
+
+    text.add("\n")
+  }
+
+  if cells.is_empty() {
+    expect parse(text) fails Problem.empty
+  } else if rules.holds_together(cells) {
+    expect parse(text) == cells
+  } else {
+    expect parse(text) fails Problem.in_pieces(_, _)
+  }
 }

@@ -3,6 +3,8 @@ import server/scenarios { CommandResult, read_file, run_command, write_file }
 
 const spiral: [u8] = embed "../examples/spiral.txt"
 const house: [u8] = embed "../examples/house.txt"
+const heart: [u8] = embed "../examples/heart.txt"
+const robot: [u8] = embed "../examples/robot.txt"
 const readme: Str = embed "../README.md"
 
 fn with_tool(scene: fn()) {
@@ -32,6 +34,17 @@ test "a complete plan is printed or saved, and exits with 0" with scenarios {
   })
 }
 
+test "the README's first example is completed, and its SVG replaces an older one" with scenarios {
+  with_tool(() => {
+    write_file("heart", heart)
+    write_file("robot", robot)
+    write_file("plan.svg", "older")
+    expect run_command("heart robot -o plan.svg").exit_code == 0
+    expect read_file("plan.svg")
+      == svg.render(planner.make(read_drawing(heart), read_drawing(robot)), none)
+  })
+}
+
 test "--seconds sets the time between the opening and closing pauses" with scenarios {
   with_tool(() => {
     expect run_command("bar hook --seconds 20").stdout.contains("dur='24.000s'")
@@ -43,12 +56,20 @@ test "a drawing is never replaced by the SVG" with scenarios {
   with_tool(() => {
     expect run_command("bar hook -o ./hook") == refusal("the SVG would replace the drawing hook")
     expect read_file("hook") == "##\n#.\n"
+    expect run_command("bar hook -o ./bar") == refusal("the SVG would replace the drawing bar")
+    expect read_file("bar") == "###\n"
   })
 }
 
 test "an SVG that can't be saved exits with 3" with scenarios {
   with_tool(() => {
     expect run_command("bar hook -o missing/plan.svg").exit_code == 3
+
+    // Even a stuck plan doesn't exit with 1, or print its summary.
+    expect run_command("one other -o missing/plan.svg") == CommandResult {
+      exit_code: 3,
+      stderr: "blockbot: couldn't write the SVG: missing/plan.svg: no such file or folder\n",
+    }
   })
 }
 
@@ -98,6 +119,12 @@ test "bad input is explained" with scenarios {
     expect run_command("split bar") == refusal(
       "split: the module at line 1, column 4 isn't joined edge to edge with the one at line 1, column 1"
     )
+    expect run_command("bar one") == refusal("the start has 3 modules, but the target has 1")
+    write_file("blank", "..\n")
+    expect run_command("bar blank") == refusal("blank: there are no modules. Draw each one as #")
+    write_file("tabbed", "#\n##\t\n")
+    expect run_command("tabbed bar")
+      == refusal("tabbed: line 2, column 3: use # for a module, and . or a space for a gap")
     expect run_command("bar").exit_code == 2
   })
 }

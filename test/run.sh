@@ -28,3 +28,10 @@ code=0
 test "$code" = 1
 grep -q '^o\.\.\.\.+$' summary
 grep -q '>Stuck after ' stuck.svg
+
+# A drawing isn't replaced by way of a link to it.
+ln -s there link
+code=0
+"$PROGRAM" here there -o link 2> summary || code=$?
+test "$code" = 2
+test "$(cat there)" = '.....#'
