@@ -171,6 +171,12 @@ test "a module that stops short of the target isn't shown as in place" {
   check_frames(planner.make(squares("##"), squares("......##")))
 }
 
+test "a module that's in place is shown so until it has to move" {
+  digging = planner.make(squares("####/####/####"), squares("#####/#.##/####"))
+  expect digging.trips.any(trip => digging.target.has(trip[0]))
+  check_frames(digging)
+}
+
 test "the stage has room for a route outside both shapes" {
   around = planner.make(squares("###"), squares(".###"))
   expect around.trips[0].any(stop => stop.y != 0)

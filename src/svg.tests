@@ -115,6 +115,17 @@ test "only a complete plan repeats" {
   expect not render(planner.make(squares("#"), squares(".#")), none).contains("indefinite")
 }
 
+test "the title and the last caption give the outcome, in its color" {
+  (target, words, status) = each(
+    ("##", "Complete: 0 moves in 0 trips", Status.placed),
+    (".##", "Stuck after 0 moves in 0 trips, with 1 square unfilled", Status.stranded),
+  )
+
+  picture = render(Plan(squares("##"), squares(target)), none)
+  expect between(picture, "<title>", "</title>") == words
+  expect picture.contains("fill='{status.color}'>{words}</text>")
+}
+
 test "each trip has a trail and a caption" {
   picture = render(planner.make(squares("###"), squares("#/#/#")), none)
   expect picture.count("class='trail'") == 2
