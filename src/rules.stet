@@ -32,6 +32,7 @@ pub proof fn landing_joins(still: Set<Cell>, landing: Cell, after: Set<Cell>) {
   require every cell: Cell { after.has(cell) == (still.has(cell) or cell == landing) }
   claim is_one_piece(after)
 
+  // A border that cuts no joint has all the still modules on one side, and so the landing too.
   prove every side: Set<Cell> {
     if cuts_no_joint(side, after) { cuts_no_joint(side, still) }
   }
@@ -108,6 +109,7 @@ pub fn holds_together(cells: Set<Cell>) -> Bool {
     next += 1
   }
 
+  // If any module wasn't reached, this border divides the robot without cutting a joint.
   prove cuts_no_joint(reached, cells)
   reached.has_all(cells)
 }

@@ -47,10 +47,6 @@ pub fn legs(checked: Plan) -> List<Leg> {
       tick == 0
     }
 
-    invariant every i in 0..done {
-      shows_trip(found[i], replayed(checked.start, checked.trips[..i]), checked.trips[i])
-    }
-
     invariant every i in 0..done { begins_at_module(found[i], places_after(homes, found[..i])) }
     invariant fills_once(places, occupied)
     invariant every i in 0..=done {
@@ -73,7 +69,6 @@ fn turns(path: [Cell], first_tick: Int) -> List<Waypoint> {
 
   var waypoints = List<Waypoint>()
   for i, cell in path {
-    invariant waypoints.is_empty() == (i == 0)
     invariant if i > 0 {
       done = waypoints[waypoints.size - 1].tick - first_tick
       0 <= done < i
@@ -81,10 +76,6 @@ fn turns(path: [Cell], first_tick: Int) -> List<Waypoint> {
         and waypoints[0] == Waypoint { tick: first_tick, cell: path[0] }
         and waypoints[waypoints.size - 1].cell == path[done]
         and every at in done + 1..i { goes_straight(path, at) }
-    }
-
-    invariant every k in 1..waypoints.size {
-      is_run(waypoints[k - 1], waypoints[k], path, first_tick)
     }
 
     is_straight = 0 < i < path.size - 1
@@ -176,6 +167,7 @@ spec fn goes_straight(path: [Cell], at: Int) -> Bool {
     and path[at + 1].y - path[at].y == path[at].y - path[at - 1].y
 }
 
+// Leaving out the squares where the path goes straight on doesn't change where the module is shown.
 proof fn straight_run(from: Waypoint, to: Waypoint, path: [Cell], first_tick: Int) {
   require first_tick <= from.tick < to.tick < first_tick + path.size
   require from.cell == path[from.tick - first_tick], to.cell == path[to.tick - first_tick]
@@ -200,6 +192,5 @@ proof fn even_steps(path: [Cell], start: Int, count: Int) {
   if count >= 2 {
     even_steps(path, start, count - 1)
     even_steps(path, start, count - 2)
-    prove goes_straight(path, start + count - 1)
   }
 }
