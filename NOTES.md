@@ -15,10 +15,12 @@
 3. No module passes through another, or lands on one.
 4. The number of modules never changes.
 5. A plan is called complete only when the occupied squares are exactly the target's.
-6. The animation shows the plan that was checked, move for move.
+6. The animation shows the plan that was checked, move for move. Its captions, colors and outlines
+   are true at every moment, and no module leaves the stage.
 
 ## Other rules
 - A drawing with any other character, including a tab, is refused, with its line and column.
+  A file that isn't UTF-8 is refused with no position.
 - The SVG is never saved over one of the two drawings. It does replace any other file.
 - The summary and the map go to standard error, so standard output holds only the SVG.
 - The same drawings and options always give the same SVG.
