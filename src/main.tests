@@ -52,6 +52,12 @@ test "--seconds sets the time between the opening and closing pauses" with scena
   })
 }
 
+test "a length that would swallow the pauses is refused" with scenarios {
+  with_tool(() => {
+    expect run_command("bar hook --seconds 100000000000000000").exit_code == 2
+  })
+}
+
 test "a drawing is never replaced by the SVG" with scenarios {
   with_tool(() => {
     expect run_command("bar hook -o ./hook") == refusal("the SVG would replace the drawing hook")
