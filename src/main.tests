@@ -1,5 +1,6 @@
 // These tests run the real main on a simulated machine.
 import server/scenarios { CommandResult, read_file, run_command, write_file }
+import ./viewer
 
 const spiral: [u8] = embed "../examples/spiral.txt"
 const house: [u8] = embed "../examples/house.txt"
@@ -55,6 +56,35 @@ test "--seconds sets the time between the opening and closing pauses" with scena
 test "a length that would swallow the pauses is refused" with scenarios {
   with_tool(() => {
     expect run_command("bar hook --seconds 100000000000000000").exit_code == 2
+  })
+}
+
+fn caption_at(picture: Str, moment: F64) -> Text {
+  var words = ""
+  header = viewer.read(picture).children.filter(it => it.name == "g")[1]
+  header.each_shown(moment, caption => words.add(caption.words))
+  words
+}
+
+type Zeros = Int where 0 <= it <= 16
+
+// Any length up to a day has to be accepted.
+test "every length that's accepted keeps its pauses" (digits: u8, zeros: Zeros) with scenarios {
+  seconds = Int(digits) * 10.pow(zeros)
+  with_tool(() => {
+    outcome = run_command("bar hook --seconds {seconds}")
+    if outcome.exit_code == 2 and not (1 <= seconds <= 86_400) { return }
+    end = 1.0 + F64(seconds)
+    for (moment, words) in [
+      (0.99, "3 modules"),
+      (1.01, "Trip 1 of 1"),
+      (end - 0.01, "Trip 1 of 1"),
+      (end + 0.01, "Complete: 2 moves in 1 trip"),
+      (end + 2.99, "Complete: 2 moves in 1 trip"),
+      (end + 3.01, "3 modules"),
+    ] {
+      expect caption_at(outcome.stdout, moment) == words
+    }
   })
 }
 

@@ -69,7 +69,7 @@ fn read_tag(tag: Str) -> Element {
 fn read_animation(tag: Element) -> Animation {
   attribute = tag.attributes["attributeName"]
   values = tag.attributes["values"].split(';').map(value => Text(value))
-  times = tag.attributes["keyTimes"].split(';').map(time => number(time))
+  times = tag.attributes["keyTimes"].split(';').map(time => key_time(time))
   expect times.size == values.size and times[0] == 0.0
   expect (times + [1.0]).is_sorted()
   if attribute == "transform" {
@@ -87,6 +87,9 @@ fn read_animation(tag: Element) -> Animation {
 }
 
 fn number(text: Str) -> F64 { text.to_float() else panic("not a number: {text}") }
+
+// A browser keeps a key time in 32 bits, however many digits it's written with.
+fn key_time(text: Str) -> F64 { F64(text.to_f32() else panic("not a time: {text}")) }
 
 pub fn read_point(text: Str) -> Point {
   (x, some(y)) = text.cut(if text.has(',') { ',' } else { ' ' }) else panic("not a point: {text}")
