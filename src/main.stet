@@ -17,7 +17,9 @@ data Options {
   no_unwind: Bool,    // stop where the plan gets stuck, instead of unwinding the shapes
 }
 
-type Seconds = Int where it >= 1, "has to be at least 1"
+// A browser keeps an animation's times in 32 bits, as fractions of its length. In a film that's
+// much longer than this, they're too coarse to time the pauses.
+type Seconds = Int where 1 <= it <= 100_000, "has to be from 1 to 100000"
 
 Options is cli.Cli {
   start as "START", target as "TARGET", out as "-o --out", seconds as "--seconds N"

@@ -55,7 +55,9 @@ test "--seconds sets the time between the opening and closing pauses" with scena
 
 test "a length that would swallow the pauses is refused" with scenarios {
   with_tool(() => {
-    expect run_command("bar hook --seconds 100000000000000000").exit_code == 2
+    expect run_command("bar hook --seconds 100000").exit_code == 0
+    expect run_command("bar hook --seconds {each(100_001, 10.pow(17), Int.max_value())}")
+      == refusal("--seconds: has to be from 1 to 100000 (see --help)")
   })
 }
 
