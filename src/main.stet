@@ -27,14 +27,14 @@ Options is cli.Cli {
 
 type Failure = bad_input(Text) | output_lost(Text)
 
-// The SVG is saved only to the file that was asked for, once that's found to be neither drawing.
+// The SVG goes where it was asked for, and to a file only once that's found to be neither drawing.
 claim before io.save_or_print(out, _) {
-  if out is some(path) {
-    last cli.read<Options>(_, _, _, _, _) returned options
-      and identical(out, options.out?.path())
-      and io.is_same_file(options.start.path(), path) returned false
-      and io.is_same_file(options.target.path(), path) returned false
-  }
+  last cli.read<Options>(_, _, _, _, _) returned options
+    and identical(out, options.out?.path())
+    and if out is some(path) {
+      io.is_same_file(options.start.path(), path) returned false
+        and io.is_same_file(options.target.path(), path) returned false
+    }
 }
 
 claim never uses files except [files.read, io.save_or_print]
