@@ -111,6 +111,14 @@ test "an SVG that can't be saved exits with 3" with scenarios {
   })
 }
 
+test "a kill, a power cut or a failing disk leaves the old SVG or the whole new one"
+    with scenarios {
+  with_tool(() => {
+    write_file("plan.svg", "older")
+    scenarios.check_all_or_nothing("bar hook -o plan.svg")
+  })
+}
+
 test "a plan that's stuck shows where, and exits with 1" with scenarios {
   with_tool(() => {
     outcome = run_command("one other")
