@@ -9,7 +9,7 @@ import ./surface
 // It has no target.
 pub fn unwind(shape: Set<Cell>, length: Int) -> Plan {
   var plan = Plan(shape, Set())
-  root = shape.keys().max_by(cell => cell.x) else return plan
+  root = shape.keys().max_by(cell => cell.x) else panic("a shape has at least one module")
   var tip = root
   while tip.x - root.x < length {
     next = tip.shifted(1, 0)
