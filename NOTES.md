@@ -1,16 +1,9 @@
 # Notes
 
 ## Open questions
-- **How much room does a swing need?** The spec only says "when there is room". This program uses
-  the usual sliding-square model: a module goes around the corner without turning, so it needs just
-  the square at that corner and the square where it lands. A module that turned as it swung would
-  need more.
-- **Does it matter where the target is drawn?** Here it does. Both drawings are on one grid, with
-  their first characters in the same square, and "exactly match" includes the position. The robot
-  travels if it has to.
-- **How large a robot should be quick to plan?** The spec gives no size. When shapes have to be
-  unwound, doubling the modules takes about eight times as long. Trying fewer tail lengths would be
-  quicker, but would give some shapes longer plans.
+- **Which acts does a stuck show count?** The ticket says "acts played" only of the headline and the
+  default length. So everywhere else, all the acts that were asked for count. A show of three that's
+  stuck in its first has captions such as "Act 1 of 3, trip 5 of 40", and a summary line for that act.
 
 ## Rules that must always hold
 1. The modules that stay still are one piece during every move. Touching at a corner doesn't count.
@@ -18,17 +11,40 @@
 3. No module passes through another, or lands on one.
 4. The number of modules never changes.
 5. A plan is called complete only when the occupied squares are exactly the target's.
-6. The animation shows the plan that was checked, move for move. Its captions, colors and outlines
-   are true at every moment, and no module leaves the stage.
+6. A show is called complete only when the robot has exactly matched every drawing, as placed, in
+   order. Each act starts on the squares that the one before left.
+7. The animation shows the plans that were checked, move for move. Through the whole film the robot
+   is one piece, and no module jumps or leaves the stage. Its captions, colors and outlines are true
+   at every moment.
 
 ## Other rules
+- A swing needs just the square at its corner and the square where it lands.
+- Each change of shape is an act, planned as that pair would be alone. A drawing may come twice, and
+  an act may have no moves. `--loop` adds a last act, back to START's own squares.
+- Position counts, unless `--place` is given. That shifts each TARGET to the middle place, or to one
+  of the eight around it, whichever is complete in the fewest moves. START is never shifted.
+- The middle place brings the mean of the target's squares nearest to that of the shape before, as
+  placed, with halves going left and up. Ties go to the middle, then the highest, then the leftmost.
+  If no place is complete, the middle is taken. It may be left of or above the first square.
+- With several acts or `--place`, the summary has a line for each act played. A shift appears only
+  with `--place`, and never for the act that `--loop` adds.
+- Every drawing is read before any sizes are compared, and both come before any planning. With three
+  or more drawings, the first whose size differs from the start's is named.
 - A drawing with any other character, including a tab, is refused, with its line and column.
   A file that isn't UTF-8, such as one that Windows saved as UTF-16, is refused with no position.
-- The SVG is never saved over one of the two drawings. It does replace any other file.
+- The SVG is never saved over one of the drawings. It does replace any other file.
 - The summary and the map go to standard error, so standard output holds only the SVG.
 - If the pipe that the SVG is printed to closes early, the command ends quietly with 141, not 3.
 - The same drawings and options always give the same SVG.
-- A complete plan's animation repeats. A stuck one plays once, and stays on its last picture.
-- The animation holds the first shape for 1 second and the last for 3, on top of `--seconds`.
-- A viewer that can't animate shows the end of the plan.
-- A stuck plan shows the attempt that went forward from the start, with no unwinding.
+- A complete show's animation repeats, and without `--loop` it cuts back to the start to do so.
+- A show ends in the first act that's stuck. It plays once, and stays on its last picture. The
+  unfilled squares, the reason and the map are that act's.
+- The animation holds the first shape for 1 second, the last for 3, and each one between acts for 2,
+  even after an act with no moves. That's on top of `--seconds`, which times all the moves at one
+  pace. Without it, they take at most a minute times the number of acts played.
+- Outlines and colors follow the current act's target, and switch when the next act begins.
+- With several acts, captions read "Act 2 of 3, trip 5 of 40", and "Act 2 of 3 done" during its
+  hold. The first caption counts the modules, and the last is the headline.
+- The stage fits the acts that are played, so it leaves no room for those after a stuck one.
+- A viewer that can't animate shows the end of the show.
+- A stuck act shows the attempt that went forward from its start, with no unwinding.
