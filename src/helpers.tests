@@ -1,6 +1,7 @@
 // Helpers that the tests share.
 import random
 import ./grid { Cell }
+import ./show { Drawing }
 
 pub fn cell(x: Int, y: Int) -> Cell { Cell { x, y } }
 
@@ -31,4 +32,9 @@ pub fn random_shape(edit rng: random.Rng, size: Int, is_thin: Bool) -> Set<Cell>
 // A chain of 38 modules with each end shut in a hole, so that nothing on the outside is free.
 pub fn double_spiral() -> Set<Cell> {
   squares("#####/#...#/#.#.#/#.#.#/###.#/...##/..##/..#.###/..#.#.#/..#.#.#/..#...#/..#####")
+}
+
+// Names the shapes a, b, c and so on.
+pub fn drawings(shapes: [Set<Cell>]) -> List<Drawing> {
+  List.filled_by(shapes.size, i => Drawing { name: "{Char(u8('a' + i))}", cells: shapes[i] })
 }

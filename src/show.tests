@@ -1,0 +1,45 @@
+import random
+import ./helpers { double_spiral, drawings, random_shape, squares }
+
+type RobotSize = Int where 1 <= it <= 12
+type TargetCount = Int where 1 <= it <= 4
+
+test "each act is planned as its pair would be alone, until one is stuck" (
+  seed: u32,
+  size: RobotSize,
+  count: TargetCount,
+  settings: Settings,
+) {
+  var rng = random.new(seed)
+  drawn = drawings(List.filled_by(count + 1, i => random_shape(edit rng, size, i % 2 == 0)))
+  story = drawn + drawn.first_items(if settings.loops { 1 } else { 0 })
+  made = make(drawn[0], drawn[1..], settings)
+  expect made.length == story.size - 1
+  for i, act in made.acts {
+    alone = planner.make(story[i].cells, story[i + 1].cells, settings.may_unwind)
+    expect act == Act { from: story[i].name, to: story[i + 1].name, plan: alone }
+    expect alone.is_complete() == (made.is_complete() or i + 1 < made.acts.size)
+  }
+
+  expect not made.is_complete() or made.acts.size == made.length
+}
+
+test "a drawing may come twice, and a loop ends on the start's own squares" {
+  drawn = drawings([squares("###"), squares("##/.#"), squares("##/.#")])
+  made = make(drawn[0], drawn[1..], Settings { loops: true })
+  expect made.acts.map(act => act.plan.move_count()) == [1, 0, 1]
+  expect made.is_complete() and made.ending().occupied == squares("###")
+}
+
+test "a show that's stuck isn't complete, even on the squares of its last drawing" {
+  drawn = drawings([squares("#"), squares(".#"), squares("#")])
+  made = make(drawn[0], drawn[1..], Settings { loops: each(false, true) })
+  expect made.acts.size == 1 and not made.is_complete()
+}
+
+test "a later act may unwind only if the first may" {
+  bar = squares("###################/###################")
+  drawn = drawings([bar, bar, double_spiral()])
+  may_unwind = each(false, true)
+  expect make(drawn[0], drawn[1..], Settings { may_unwind }).is_complete() == may_unwind
+}
