@@ -2,7 +2,7 @@
 // show. They know a color only by its label in the legend, as the audience does.
 import random
 import ./grid { Cell }
-import ./helpers { double_spiral, random_shape, squares }
+import ./helpers { double_spiral, random_shape, show_of, squares }
 import ./plan { Plan }
 import ./planner
 import ./report
@@ -114,7 +114,7 @@ fn closing_frame(plan: Plan) -> Frame {
 // Looks at the middle of every tick, and at both ends of the opening and closing pauses.
 fn check_frames(checked: Plan, seconds: F64 = 10.0) {
   screen = Screen(svg.render(checked, seconds))
-  legs = timeline.legs(checked)
+  legs = timeline.scenes(show_of([checked]))[0].legs
   ticks = legs.last().map(leg => leg.last().tick) else 0
   var occupied = checked.start, tick = 0
   for i, trip in checked.trips {

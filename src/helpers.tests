@@ -1,7 +1,8 @@
 // Helpers that the tests share.
 import random
 import ./grid { Cell }
-import ./show { Drawing }
+import ./plan { Plan }
+import ./show { Act, Drawing, Show }
 
 pub fn cell(x: Int, y: Int) -> Cell { Cell { x, y } }
 
@@ -34,7 +35,15 @@ pub fn double_spiral() -> Set<Cell> {
   squares("#####/#...#/#.#.#/#.#.#/###.#/...##/..##/..#.###/..#.#.#/..#.#.#/..#...#/..#####")
 }
 
+fn letter(i: Int) -> Text { "{Char(u8('a' + i))}" }
+
 // Names the shapes a, b, c and so on.
 pub fn drawings(shapes: [Set<Cell>]) -> List<Drawing> {
-  List.filled_by(shapes.size, i => Drawing { name: "{Char(u8('a' + i))}", cells: shapes[i] })
+  List.filled_by(shapes.size, i => Drawing { name: letter(i), cells: shapes[i] })
+}
+
+// A show of these plans, from a to b and so on, with `unplayed` more acts that it never gets to.
+pub fn show_of(plans: [Plan], unplayed: Int = 0) -> Show {
+  acts = List.filled_by(plans.size, i => Act { from: letter(i), to: letter(i + 1), plan: plans[i] })
+  Show(acts, acts.size + unplayed)
 }

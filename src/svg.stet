@@ -8,6 +8,7 @@
 import ./grid { Bounds, Cell }
 import ./plan { Plan }
 import ./report
+import ./show { Act, Show }
 import ./timeline { Leg }
 
 // Sizes in pixels.
@@ -231,7 +232,7 @@ fn legend(plan: Plan) -> Text {
 
 // The animation of a complete plan repeats. That of a stuck plan stops where it got stuck.
 pub fn render(plan: Plan, seconds: F64?) -> Text {
-  legs = timeline.legs(plan)
+  legs = timeline.scenes(Show([Act { from: "", to: "", plan }], 1))[0].legs
   film = Film(legs, seconds, repeats: plan.is_complete())
   stage = Stage(plan, legs)
   height = (F64(header_height + footer_height) + stage.height()).ceil()

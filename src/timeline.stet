@@ -1,7 +1,8 @@
-// Works out which module is where at each moment of a plan. Time is in ticks, and a moving module
-// crosses one square in each.
+// Works out which module is where at each moment of a show. Time is in ticks, which count from the
+// beginning of each act, and a moving module crosses one square in each.
 import ./grid { Cell }
 import ./plan { Plan, Trip, replayed }
+import ./show { Show }
 
 const ticks_between_trips = 2
 
@@ -9,15 +10,34 @@ pub data Waypoint { tick: Int, cell: Cell }
 
 // One trip, as straight runs between the squares where it begins, turns and ends.
 pub data Leg {
-  module: Int,  // its position in the plan's start
+  module: Int,  // its position in the first act's start
   waypoints: List<Waypoint>,
 }
 
 pub fn Leg.first(self) -> Waypoint { @waypoints[0] }
 pub fn Leg.last(self) -> Waypoint { @waypoints[@waypoints.size - 1] }
 
-pub fn legs(checked: Plan) -> List<Leg> {
-  spec homes = checked.start.keys()
+// One act.
+pub data Scene {
+  homes: List<Cell>,  // where each module is as it begins
+  legs: List<Leg>,
+}
+
+pub fn Scene.ticks(self) -> Int { @legs.last().map(leg => leg.last().tick) else 0 }
+
+pub fn scenes(played: Show) -> List<Scene> {
+  var found = List<Scene>(), places = played.acts[0].plan.start.keys()
+  for act in played.acts {
+    homes = copy places
+    found.push(Scene { homes, legs: legs(act.plan, edit places) })
+  }
+
+  found
+}
+
+// `places` has each module's square, and follows it to the end of the plan.
+fn legs(checked: Plan, edit places: List<Cell>) -> List<Leg> {
+  spec homes = old places
 
   // There's a leg for each trip, which shows its moves and nothing else.
   claim result.size == checked.trips.size
@@ -36,7 +56,7 @@ pub fn legs(checked: Plan) -> List<Leg> {
     fills_once(places_after(homes, result[..i]), replayed(checked.start, checked.trips[..i]))
   }
 
-  var found = List<Leg>(), occupied = checked.start, places = checked.start.keys(), tick = 0
+  var found = List<Leg>(), occupied = checked.start, tick = 0
   for done, trip in checked.trips {
     invariant found.size == done and places == places_after(homes, found)
     invariant identical(occupied, replayed(checked.start, checked.trips[..done]))
