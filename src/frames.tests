@@ -1,4 +1,4 @@
-// These tests play the whole animation, and compare each frame with what the plan says it should
+// These tests play the whole animation, and compare each frame with what the plans say it should
 // show. They know a color only by its label in the legend, as the audience does.
 import random
 import ./grid { Cell }
@@ -6,6 +6,7 @@ import ./helpers { double_spiral, random_shape, show_of, squares }
 import ./plan { Plan }
 import ./planner
 import ./report
+import ./show { Show }
 import ./svg
 import ./timeline
 import ./viewer { Element, Point }
@@ -83,7 +84,7 @@ fn Screen.frame(self, moment: F64?) -> Frame {
   })
 
   // Whatever the plan is, the audience mustn't be misled.
-  if frame.captions.any(words => words.contains("Complete")) {
+  if frame.captions.any(words => words.contains("Complete") or words.contains("done")) {
     expect Set.of(frame.modules.keys()) == frame.goals
   }
 
@@ -106,51 +107,82 @@ fn opening_frame(plan: Plan) -> Frame {
   at_rest(plan, plan.start, plan.start.size.with_noun("module", "modules"))
 }
 
-fn closing_frame(plan: Plan) -> Frame {
-  frame = at_rest(plan, plan.occupied, report.headline(plan), off_target: "stranded")
-  Frame { ..frame, crosses: spots(plan.target.difference(plan.occupied)) }
+fn closing_frame(played: Show) -> Frame {
+  last = played.acts[played.acts.size - 1].plan
+  frame = at_rest(last, last.occupied, report.headline(played), off_target: "stranded")
+  Frame { ..frame, crosses: spots(last.target.difference(last.occupied)) }
 }
 
-// Looks at the middle of every tick, and at both ends of the opening and closing pauses.
-fn check_frames(checked: Plan, seconds: F64 = 10.0) {
-  screen = Screen(svg.render(checked, seconds))
-  legs = timeline.scenes(show_of([checked]))[0].legs
-  ticks = legs.last().map(leg => leg.last().tick) else 0
-  var occupied = checked.start, tick = 0
+// What the middle of each of an act's ticks should show.
+fn act_frames(checked: Plan, legs: [timeline.Leg], heading: Str) -> List<Frame> {
+  var occupied = checked.start, frames = List<Frame>()
   for i, trip in checked.trips {
-    caption = "Trip {i + 1} of {checked.trips.size}"
+    caption = "{heading} {i + 1} of {checked.trips.size}"
     path = plan.swept(occupied, trip)
     var moving = at_rest(checked, grid.without(occupied, trip[0]), caption)
     moving.trails = [legs[i].waypoints.map(waypoint => spot(waypoint.cell))]
     moving.landings = [spot(trip[trip.size - 1])]
     occupied = plan.after_trip(occupied, trip)
 
-    var frames = List.filled_by(path.size - 1, step => {
+    for step in 1..path.size {
       var frame = copy moving
-      frame.modules[halfway(path[step], path[step + 1])] = "moving"
-      frame
-    })
+      frame.modules[halfway(path[step - 1], path[step])] = "moving"
+      frames.push(frame)
+    }
 
     if i + 1 < checked.trips.size { frames.grow_by(2, at_rest(checked, occupied, caption)) }
+  }
+
+  frames
+}
+
+// Looks at the middle of every tick, and at both ends of every pause and hold.
+fn check_show(played: Show, seconds: F64 = 10.0) {
+  screen = Screen(svg.render(played, seconds))
+  scenes = timeline.scenes(played)
+  acts = List.filled_by(scenes.size, i => {
+    heading = if played.length == 1 { "Trip" } else { "Act {i + 1} of {played.length}, trip" }
+    act_frames(played.acts[i].plan, scenes[i].legs, heading)
+  })
+
+  opening = opening_frame(played.acts[0].plan)
+  for moment in [0.0, 0.99] { expect screen.frame(moment) == opening }
+
+  ticks = acts.sum(frames => frames.size)
+  var now = 1.0
+  for i, frames in acts {
     for frame in frames {
-      expect screen.frame(1.0 + seconds * (F64(tick) + 0.5) / F64(ticks)) == frame
-      tick += 1
+      expect screen.frame(now + seconds / F64(ticks) / 2.0) == frame
+      now += seconds / F64(ticks)
+    }
+
+    if i + 1 < acts.size {
+      done = played.acts[i].plan
+      held = at_rest(done, done.target, "Act {i + 1} of {played.length} done")
+      for moment in [now + 0.01, now + 1.99] { expect screen.frame(moment) == held }
+      now += 2.0
     }
   }
 
-  end = 1.0 + if ticks == 0 { 0.0 } else { seconds }
-  for moment in [0.0, 0.99] { expect screen.frame(moment) == opening_frame(checked) }
-  for moment in [end + 0.01, end + 2.99] { expect screen.frame(moment) == closing_frame(checked) }
-  expect screen.frame(none) == closing_frame(checked)
+  closing = closing_frame(played)
+  for moment in [now + 0.01, now + 2.99] { expect screen.frame(moment) == closing }
+  expect screen.frame(none) == closing
 
-  // A complete plan then begins again, and a stuck one stays as it is.
-  expect screen.frame(end + 3.01)
-    == if checked.is_complete() { opening_frame(checked) } else { closing_frame(checked) }
+  // A complete show then begins again, and a stuck one stays as it is.
+  expect screen.frame(now + 3.01) == if played.is_complete() { opening } else { closing }
+}
+
+fn check_frames(checked: Plan, seconds: F64 = 10.0) { check_show(show_of([checked]), seconds) }
+
+// A plan that's cut short stands for one that got stuck there.
+fn cut_short(edit rng: random.Rng, whole: Plan) -> Plan {
+  var shown = Plan(whole.start, whole.target)
+  for trip in whole.trips[..rng.below(whole.trips.size + 1)] { shown.add(trip) }
+  shown
 }
 
 type RobotSize = Int where 1 <= it <= 12
 
-// A plan that's cut short stands for one that got stuck there.
 test "every frame shows the plan, whether it's complete or stuck" (
   seed: u32,
   size: RobotSize,
@@ -160,11 +192,30 @@ test "every frame shows the plan, whether it's complete or stuck" (
   var rng = random.new(seed)
   start = random_shape(edit rng, size, is_thin.0)
   target = random_shape(edit rng, size, is_thin.1)
-  trips = planner.make(start, target).trips
-  var shown = Plan(start, target)
-  kept = if is_cut_short { rng.below(trips.size + 1) } else { trips.size }
-  for trip in trips[..kept] { shown.add(trip) }
-  check_frames(shown)
+  whole = planner.make(start, target)
+  check_frames(if is_cut_short { cut_short(edit rng, whole) } else { whole })
+}
+
+type CastSize = Int where 1 <= it <= 6
+type Change = stays | moves | is_cut_short
+
+test "every frame shows its act, whichever have no moves or get stuck" (
+  seed: u32,
+  size: CastSize,
+  changes: [Change; 3],
+) {
+  var rng = random.new(seed), plans = List<Plan>()
+  var shape = random_shape(edit rng, size, is_thin: false)
+  for change in changes {
+    target = if change == :stays { shape } else { random_shape(edit rng, size, is_thin: true) }
+    whole = planner.make(shape, target)
+    shown = if change == :is_cut_short { cut_short(edit rng, whole) } else { whole }
+    plans.push(shown)
+    if not shown.is_complete() { break }
+    shape = target
+  }
+
+  check_show(show_of(plans, unplayed: changes.size - plans.size))
 }
 
 test "a module that stops short of the target isn't shown as in place" {
@@ -195,4 +246,10 @@ test "a plan with no moves has just its first and last frames" {
 
 test "the pauses are as long at any speed" {
   check_frames(planner.make(squares("##"), squares("#/#")), each(1.0, 60.0, 3600.0, 100_000.0))
+}
+
+test "the holds are as long at any speed" {
+  (flat, upright) = (squares("##"), squares("#/#"))
+  plans = [planner.make(flat, upright), planner.make(upright, upright), planner.make(upright, flat)]
+  check_show(show_of(plans), each(1.0, 60.0, 3600.0, 100_000.0))
 }

@@ -35,15 +35,14 @@ pub fn double_spiral() -> Set<Cell> {
   squares("#####/#...#/#.#.#/#.#.#/###.#/...##/..##/..#.###/..#.#.#/..#.#.#/..#...#/..#####")
 }
 
-fn letter(i: Int) -> Text { "{Char(u8('a' + i))}" }
-
-// Names the shapes a, b, c and so on.
+// Names the shapes 0.txt, 1.txt and so on.
 pub fn drawings(shapes: [Set<Cell>]) -> List<Drawing> {
-  List.filled_by(shapes.size, i => Drawing { name: letter(i), cells: shapes[i] })
+  List.filled_by(shapes.size, i => Drawing { name: "{i}.txt", cells: shapes[i] })
 }
 
-// A show of these plans, from a to b and so on, with `unplayed` more acts that it never gets to.
+// A show of these plans, from 0.txt to 1.txt and so on, with `unplayed` more acts that it never
+// gets to.
 pub fn show_of(plans: [Plan], unplayed: Int = 0) -> Show {
-  acts = List.filled_by(plans.size, i => Act { from: letter(i), to: letter(i + 1), plan: plans[i] })
+  acts = List.filled_by(plans.size, i => Act { from: "{i}.txt", to: "{i + 1}.txt", plan: plans[i] })
   Show(acts, acts.size + unplayed)
 }

@@ -3,9 +3,8 @@ import cli
 import io
 import system
 import ./drawing
-import ./grid { Cell }
-import ./planner
 import ./report
+import ./show { Drawing }
 import ./svg
 
 // Plans and animates how a robot of square modules rebuilds itself from one shape into another.
@@ -39,7 +38,7 @@ claim before io.save_or_print(out, _) {
 
 claim never uses files except [files.read, io.save_or_print]
 
-fn read_shape(file: cli.File, out: cli.File?) -> Set<Cell> {
+fn read_drawing(file: cli.File, out: cli.File?) -> Drawing {
   text = io.read_text(file.path()) catch e { fail Failure.bad_input(e.unquoted()) }
   if out is some(output) {
     is_same = io.is_same_file(file.path(), output.path()) catch e {
@@ -51,50 +50,51 @@ fn read_shape(file: cli.File, out: cli.File?) -> Set<Cell> {
     }
   }
 
-  drawing.parse(text) catch e { fail Failure.bad_input("{file.text()}: {e.message()}") }
+  cells = drawing.parse(text) catch e { fail Failure.bad_input("{file.text()}: {e.message()}") }
+  Drawing { name: file.text(), cells }
 }
 
-// Returns 0 for a complete plan, and 1 for one that got stuck.
+// Returns 0 for a complete show, and 1 for one that got stuck.
 fn run(options: Options) -> u8 {
-  // There's one plan, from the first drawing to the second.
-  claim planner.make.calls.size <= 1
-  claim before planner.make(start, target, _) {
-    (any read_shape(file, _) returned shape {
+  // There's one show, from the first drawing to the second.
+  claim show.make.calls.size <= 1
+  claim before show.make(start, targets, _) {
+    (any read_drawing(file, _) returned shape {
       identical(file, options.start) and identical(shape, start)
     })
-      and any read_shape(file, _) returned shape {
-        identical(file, options.target) and identical(shape, target)
+      and any read_drawing(file, _) returned shape {
+        identical(file, options.target) and identical([shape], targets)
       }
   }
 
-  // The picture, the summary and the exit code are all about that plan.
-  claim before svg.render(drawn, _) { last planner.make returned made and identical(made, drawn) }
+  // The picture, the summary and the exit code are all about that show.
+  claim before svg.render(drawn, _) { last show.make returned made and identical(made, drawn) }
   claim before io.print_error(words) {
-    last planner.make returned made and report.gives_verdict(words, made)
+    last show.make returned made and report.gives_verdict(words, made)
   }
 
   claim if succeeds {
     io.save_or_print returned _
       and io.print_error called
-      and last planner.make returned made
+      and last show.make returned made
       and result == if made.is_complete() { 0 } else { 1 }
   }
 
-  start = read_shape(options.start, options.out)
-  target = read_shape(options.target, options.out)
-  if start.size != target.size {
-    modules = start.size.with_noun("module", "modules")
-    fail Failure.bad_input("the start has {modules}, but the target has {target.size}")
+  start = read_drawing(options.start, options.out)
+  target = read_drawing(options.target, options.out)
+  if start.cells.size != target.cells.size {
+    modules = start.cells.size.with_noun("module", "modules")
+    fail Failure.bad_input("the start has {modules}, but the target has {target.cells.size}")
   }
 
-  plan = planner.make(start, target, may_unwind: not options.no_unwind)
-  picture = svg.render(plan, options.seconds.map(seconds => F64(seconds)))
+  played = show.make(start, [target], show.Settings { may_unwind: not options.no_unwind })
+  picture = svg.render(played, options.seconds.map(seconds => F64(seconds)))
   io.save_or_print(options.out?.path(), add => add(picture)) catch e {
     fail Failure.output_lost(e.unquoted())
   }
 
-  io.print_error(report.summary(plan))
-  if plan.is_complete() { 0 } else { 1 }
+  io.print_error(report.summary(played))
+  if played.is_complete() { 0 } else { 1 }
 }
 
 fn report_error(exit_code: u8, message: Str) -> u8 {
@@ -102,7 +102,7 @@ fn report_error(exit_code: u8, message: Str) -> u8 {
 }
 
 fn main() -> u8 {
-  // No failure exits with a plan's code.
+  // No failure exits with a show's code.
   claim if result <= 1 and not cli.report called { last run returned code and code == result }
 
   options = cli.read<Options>("blockbot") catch e { return cli.report(e) }

@@ -1,5 +1,8 @@
 // These tests run the real main on a simulated machine.
 import server/scenarios { CommandResult, read_file, run_command, write_file }
+import ./grid { Cell }
+import ./helpers { show_of }
+import ./planner
 import ./viewer
 
 const spiral: [u8] = embed "../examples/spiral.txt"
@@ -19,7 +22,7 @@ fn with_tool(scene: fn()) {
   scenarios.run(main, autostart: false, files: files.map(x => (x.0, x.1.bytes)), scene)
 }
 
-fn read_drawing(bytes: [u8]) -> Set<Cell> { drawing.parse(bytes.utf8_lossy()) }
+fn read_shape(bytes: [u8]) -> Set<Cell> { drawing.parse(bytes.utf8_lossy()) }
 
 fn refusal(message: Str) -> CommandResult {
   CommandResult { exit_code: 2, stderr: "blockbot: {message}\n" }
@@ -42,7 +45,7 @@ test "the README's first example is completed, and its SVG replaces an older one
     write_file("plan.svg", "older")
     expect run_command("heart robot -o plan.svg").exit_code == 0
     expect read_file("plan.svg")
-      == svg.render(planner.make(read_drawing(heart), read_drawing(robot)), none)
+      == svg.render(show_of([planner.make(read_shape(heart), read_shape(robot))]), none)
   })
 }
 
@@ -151,7 +154,7 @@ test "the README's stuck example is what's printed, and what's animated" with sc
       == CommandResult { exit_code: 1, stderr: example }
 
     // frames.tests checks what `render` draws.
-    stuck = planner.make(read_drawing(house), read_drawing(spiral), may_unwind: false)
+    stuck = show_of([planner.make(read_shape(house), read_shape(spiral), may_unwind: false)])
     expect read_file("stuck.svg") == svg.render(stuck, none)
     expect run_command("house spiral --no-unwind")
       == CommandResult { exit_code: 1, stdout: svg.render(stuck, none), stderr: example }

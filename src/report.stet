@@ -1,27 +1,36 @@
-// Says in words how a plan turned out.
+// Says in words how a show turned out.
 import ./grid { Bounds, Cell }
 import ./plan { Plan }
+import ./show { Show }
 
-// Whether the words begin by calling the plan complete if it is, and stuck if it isn't.
-pub spec fn gives_verdict(words: [u8], plan: Plan) -> Bool {
-  words.starts_with(if plan.is_complete() { "Complete" } else { "Stuck" })
+// Whether the words begin by calling the show complete if it is, and stuck if it isn't.
+pub spec fn gives_verdict(words: [u8], played: Show) -> Bool {
+  words.starts_with(if played.is_complete() { "Complete" } else { "Stuck" })
 }
 
-pub fn headline(plan: Plan) -> Text {
-  claim gives_verdict(result, plan)
+fn tally(moves: Int, trips: Int) -> Text {
+  "{moves.with_noun("move", "moves")} in {trips.with_noun("trip", "trips")}"
+}
 
-  moves =
-    "{plan.move_count().with_noun("move", "moves")} in {plan.trips.size.with_noun("trip", "trips")}"
-  if plan.is_complete() { return "Complete: {moves}" }
-  unfilled = plan.target.difference(plan.occupied).size
+pub fn headline(played: Show) -> Text {
+  claim gives_verdict(result, played)
+
+  moves = tally(
+    played.acts.sum(act => act.plan.move_count()),
+    played.acts.sum(act => act.plan.trips.size),
+  )
+
+  if played.is_complete() { return "Complete: {moves}" }
+  unfilled = played.ending().target.difference(played.ending().occupied).size
   "Stuck after {moves}, with {unfilled.with_noun("square", "squares")} unfilled"
 }
 
-// The headline, and for a plan that got stuck, why and where.
-pub fn summary(plan: Plan) -> Text {
-  claim gives_verdict(result, plan)
+// The headline, and for a show that got stuck, why and where.
+pub fn summary(played: Show) -> Text {
+  claim gives_verdict(result, played)
 
-  if plan.is_complete() { return "{headline(plan)}." }
+  if played.is_complete() { return "{headline(played)}." }
+  plan = played.ending()
   reason = if plan.occupied.size == 1 {
     "A lone module has nothing to move along."
   } else {
@@ -29,7 +38,7 @@ pub fn summary(plan: Plan) -> Text {
   }
 
   """
-    {headline(plan)}.
+    {headline(played)}.
     {reason}
 
     {map(plan)}

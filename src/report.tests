@@ -1,15 +1,15 @@
 import random
-import ./helpers { cell, random_shape, squares }
+import ./helpers { cell, random_shape, show_of, squares }
 import ./planner
 
 test "a complete plan takes one line" {
   var plan = Plan(squares("/##"), squares(".#/.#"))
   plan.add([cell(0, 1), cell(1, 0)])
-  expect summary(plan) == "Complete: 1 move in 1 trip."
+  expect summary(show_of([plan])) == "Complete: 1 move in 1 trip."
 }
 
 test "an unfinished plan shows what's left to do" {
-  expect summary(Plan(squares("/.###"), squares("/...#/...#/...#"))) == """
+  expect summary(show_of([Plan(squares("/.###"), squares("/...#/...#/...#"))])) == """
     Stuck after 0 moves in 0 trips, with 2 squares unfilled.
     The planner found no way to bring another module to a square that's safe to fill.
 
@@ -36,6 +36,7 @@ test "the map shows where the modules are after the last trip" (seed: u32, size:
     modules = squares(rows.replace("o", "#")).map(it => it.shifted(corner.x, corner.y))
     goals = squares(rows.replace("+", "#")).map(it => it.shifted(corner.x, corner.y))
     expect Set.of(modules) == plan.occupied and Set.of(goals) == target
-    expect plan.is_complete() or headline(plan).contains(", with {rows.count("+")} square")
+    expect plan.is_complete()
+      or headline(show_of([plan])).contains(", with {rows.count("+")} square")
   }
 }

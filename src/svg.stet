@@ -1,6 +1,6 @@
-// Draws a plan as an animated SVG.
+// Draws a show as an animated SVG.
 //
-// Each element's plain attributes show the end of the plan, so a viewer that can't animate still
+// Each element's plain attributes show the end of the film, so a viewer that can't animate still
 // shows how it turned out.
 //
 // This builds Text because Html doesn't allow data in an animation's values. Only numbers and this
@@ -8,8 +8,8 @@
 import ./grid { Bounds, Cell }
 import ./plan { Plan }
 import ./report
-import ./show { Act, Show }
-import ./timeline { Leg }
+import ./show { Show }
+import ./timeline { Leg, Scene }
 
 // Sizes in pixels.
 const page_width = 960
@@ -20,13 +20,14 @@ const legend_spacing = 148
 const max_stage_height = 520.0
 const max_square_size = 64.0
 
-// How long the first and last shapes are held.
+// How long the first shape is held, each one between two acts, and the last.
 const opening_seconds = 1.0
+const hold_seconds = 2.0
 const closing_seconds = 3.0
 
-// Unless a length is asked for, a short plan plays at this pace, and a long one is sped up to fit.
+// Unless a length is asked for, a short show plays at this pace, and a long one is sped up to fit.
 const ticks_per_second = 12.0
-const max_default_seconds = 60.0
+const max_default_seconds_per_act = 60.0
 
 const moving_color = "#ffffff"
 const text_color = "#cbd5e1"
@@ -37,32 +38,60 @@ table Status | color: Str | label: Str {
   stranded   | "#ff5d6c"  | "stranded"
 }
 
+// A time in the film. Both count from 0, and an act begins when the hold before it ends.
+data Cue { act: Int, tick: Int = 0 }
+
 // Every animation runs for the whole film, and gives its times as fractions of that.
 data Film {
-  ticks: Int,
-  seconds: F64,  // how long those ticks take
+  ticks: Int,               // of all the acts together
+  ticks_before: List<Int>,  // each act
+  seconds: F64,             // how long all the ticks take
   repeats: Bool,
 }
 
-fn Film.new(legs: [Leg], seconds: F64?, repeats: Bool) -> Film {
-  ticks = legs.last().map(leg => leg.last().tick) else 0
-  natural = min(F64(ticks) / ticks_per_second, max_default_seconds)
-  Film { ticks, seconds: if ticks == 0 { 0.0 } else { seconds else natural }, repeats }
+fn Film.new(scenes: [Scene], seconds: F64?, repeats: Bool) -> Film {
+  var ticks = 0, ticks_before = List<Int>()
+  for scene in scenes {
+    ticks_before.push(ticks)
+    ticks += scene.ticks()
+  }
+
+  natural = min(F64(ticks) / ticks_per_second, max_default_seconds_per_act * F64(scenes.size))
+  Film {
+    ticks,
+    ticks_before,
+    seconds: if ticks == 0 { 0.0 } else { seconds else natural },
+    repeats,
+  }
 }
 
-fn Film.total_seconds(self) -> F64 { opening_seconds + @seconds + closing_seconds }
+fn Film.last_act(self) -> Int { @ticks_before.size - 1 }
 
-fn Film.key_time(self, tick: Int) -> Text {
-  elapsed = if tick == 0 { 0.0 } else { @seconds * F64(tick) / F64(@ticks) }
+// When the closing pause begins.
+fn Film.end(self) -> Cue {
+  Cue { act: @last_act(), tick: @ticks - @ticks_before[@last_act()] }
+}
 
-  // The digits grow with the plan and with its length in seconds, so that rounding never merges two
-  // ticks or shortens a pause.
-  digits = max("{@ticks}".size, @total_seconds().to_fixed(0).size) + 3
+fn Film.held_seconds(self) -> F64 { hold_seconds * F64(@last_act()) }
+
+fn Film.total_seconds(self) -> F64 {
+  opening_seconds + @seconds + @held_seconds() + closing_seconds
+}
+
+fn Film.key_time(self, cue: Cue) -> Text {
+  tick = @ticks_before[cue.act] + cue.tick
+  moving = if tick == 0 { 0.0 } else { @seconds * F64(tick) / F64(@ticks) }
+  elapsed = moving + hold_seconds * F64(cue.act)
+
+  // The digits grow with the show's length in ticks, counting the holds, and in seconds, so that
+  // rounding never merges two ticks or shortens a pause.
+  length = if @ticks == 0 { 0.0 } else { F64(@ticks) * (1.0 + @held_seconds() / @seconds) }
+  digits = max(length, @total_seconds()).to_fixed(0).size + 3
   ((opening_seconds + elapsed) / @total_seconds()).to_fixed(digits)
 }
 
-// The value that an attribute has at a tick.
-data Key { tick: Int, value: Text }
+// The value that an attribute has at a cue.
+data Key { cue: Cue, value: Text }
 
 fn Film.timing(self, values: [Text], times: [Text]) -> Text {
   repeat_count = if @repeats { "indefinite" } else { "1" }
@@ -75,7 +104,7 @@ fn Film.glide(self, keys: [Key]) -> Text {
   values = keys.map(key => key.value)
   timing = @timing(
     values.first_items(1) + values + values.last_items(1),
-    [Text("0")] + keys.map(key => @key_time(key.tick)) + [Text("1")],
+    [Text("0")] + keys.map(key => @key_time(key.cue)) + [Text("1")],
   )
 
   "<animateTransform attributeName='transform' type='translate' {timing}/>"
@@ -83,19 +112,17 @@ fn Film.glide(self, keys: [Key]) -> Text {
 
 // Switches an attribute from its first value to each key's in turn.
 fn Film.switch(self, attribute: Str, first: Text, keys: [Key]) -> Text {
-  timing = @timing(
-    [first] + keys.map(key => key.value),
-    [Text("0")] + keys.map(key => @key_time(key.tick)),
-  )
+  timing =
+    @timing([first] + keys.map(key => key.value), [Text("0")] + keys.map(key => @key_time(key.cue)))
 
   "<animate attributeName='{attribute}' calcMode='discrete' {timing}/>"
 }
 
-// Shows the content between two ticks. Without one, it shows from the beginning or until the end.
-fn Film.show(self, content: Str, from: Int? = none, until: Int? = none) -> Text {
+// Shows the content between two cues. Without one, it shows from the beginning or until the end.
+fn Film.show(self, content: Str, from: Cue? = none, until: Cue? = none) -> Text {
   var keys = List<Key>()
-  if from is some(tick) { keys.push(Key { tick, value: "visible" }) }
-  if until is some(tick) { keys.push(Key { tick, value: "hidden" }) }
+  if from is some(cue) { keys.push(Key { cue, value: "visible" }) }
+  if until is some(cue) { keys.push(Key { cue, value: "hidden" }) }
   at_start = if from is none { "visible" } else { "hidden" }
   at_end = if until is none { "visible" } else { "hidden" }
   "<g visibility='{at_end}'>{@switch("visibility", at_start, keys)}{content}</g>"
@@ -104,11 +131,14 @@ fn Film.show(self, content: Str, from: Int? = none, until: Int? = none) -> Text 
 // Where the grid is on the page.
 data Stage { bounds: Bounds, square_size: F64 }
 
-// Takes in the two shapes and every square that a module passes through.
-fn Stage.new(plan: Plan, legs: [Leg]) -> Stage {
-  var bounds = Bounds.of(plan.start.key_at(0))
-  bounds.include(plan.start.union(plan.target).keys())
-  for leg in legs { bounds.include(leg.waypoints.map(waypoint => waypoint.cell)) }
+// Takes in the shapes of every act, and every square that a module passes through.
+fn Stage.new(played: Show, scenes: [Scene]) -> Stage {
+  var bounds = Bounds.of(scenes[0].homes[0])
+  for act in played.acts { bounds.include(act.plan.start.union(act.plan.target).keys()) }
+  for scene in scenes {
+    for leg in scene.legs { bounds.include(leg.waypoints.map(waypoint => waypoint.cell)) }
+  }
+
   fit = min(
     F64(page_width - 2 * margin) / F64(bounds.width()),
     max_stage_height / F64(bounds.height()),
@@ -137,77 +167,126 @@ fn resting_status(plan: Plan, cell: Cell) -> Status {
   if plan.target.has(cell) { :placed } else { :waiting }
 }
 
+// Where a module goes during the whole film, and how its color changes.
+data Track { home: Cell, end: Cell, places: List<Key> = [], colors: List<Key> = [] }
+
+fn tracks(played: Show, scenes: [Scene]) -> List<Track> {
+  var found = scenes[0].homes.map(home => Track { home, end: home })
+  for act, scene in scenes {
+    plan = played.acts[act].plan
+
+    // The act before left every module in place.
+    for i, home in scene.homes {
+      if act > 0 and not plan.target.has(home) {
+        found[i].colors.push(Key { cue: Cue { act }, value: Status.waiting.color })
+      }
+    }
+
+    for leg in scene.legs { found[leg.module].follow(plan, act, leg) }
+  }
+
+  found
+}
+
+fn Track.follow(edit self, plan: Plan, act: Int, leg: Leg) {
+  @end = leg.last().cell
+  @places.append(leg.waypoints.map(it => Key {
+    cue: Cue { act, tick: it.tick },
+    value: point(it.cell),
+  }))
+
+  @colors.push(Key { cue: Cue { act, tick: leg.first().tick }, value: moving_color })
+  @colors.push(Key {
+    cue: Cue { act, tick: leg.last().tick },
+    value: resting_status(plan, @end).color,
+  })
+}
+
 // A module, with all of its trips.
-fn module(plan: Plan, film: Film, home: Cell, legs: [Leg]) -> Text {
-  var places = List<Key>(), colors = List<Key>(), end = home
-  for leg in legs {
-    end = leg.last().cell
-    places.append(leg.waypoints.map(it => Key { tick: it.tick, value: point(it.cell) }))
-    colors.push(Key { tick: leg.first().tick, value: moving_color })
-    colors.push(Key { tick: leg.last().tick, value: resting_status(plan, end).color })
-  }
-
-  var color = resting_status(plan, end).color
-  if not plan.target.has(end) {
+fn module(played: Show, film: Film, track: Track) -> Text {
+  var colors = copy track.colors, color = Status.placed.color
+  if not played.ending().target.has(track.end) {
     color = Status.stranded.color
-    colors.push(Key { tick: film.ticks, value: color })
+    colors.push(Key { cue: film.end(), value: color })
   }
 
-  glide = if places.is_empty() { "" } else { film.glide(places) }
+  glide = if track.places.is_empty() { "" } else { film.glide(track.places) }
   recolor = if colors.is_empty() {
     ""
   } else {
-    film.switch("fill", resting_status(plan, home).color, colors)
+    film.switch("fill", resting_status(played.acts[0].plan, track.home).color, colors)
   }
 
-  "<use href='#module' transform='translate({point(end)})' fill='{color}'>{glide}{recolor}</use>"
+  "<use href='#module' transform='translate({point(track.end)})' fill='{color}'>{glide}{recolor}</use>"
 }
 
 // The way that a module is about to go, and where it will land.
-fn trail(film: Film, leg: Leg) -> Text {
+fn trail(film: Film, act: Int, leg: Leg) -> Text {
   points = leg.waypoints.map(waypoint => point(waypoint.cell)).join(" ")
   content = "<polyline class='trail' points='{points}'/>{stamp("landing", leg.last().cell)}"
-  film.show(content, leg.first().tick, leg.last().tick)
+  film.show(content, Cue { act, tick: leg.first().tick }, Cue { act, tick: leg.last().tick })
 }
 
 fn stamp(id: Str, cell: Cell) -> Text { "<use href='#{id}' x='{cell.x}' y='{cell.y}'/>" }
 
-fn scene(plan: Plan, film: Film, legs: [Leg]) -> Text {
-  var parts = plan.target.map(cell => stamp("goal", cell))
-  parts.append(legs.map(leg => trail(film, leg)))
+// An act's target, which stays until the next act begins.
+fn outline(film: Film, act: Int, target: Set<Cell>) -> Text {
+  goals = target.map(cell => stamp("goal", cell)).join("\n")
+  if film.last_act() == 0 { return goals }
+  film.show(
+    goals,
+    from: if act > 0 { Cue { act } } else { none },
+    until: if act < film.last_act() { Cue { act: act + 1 } } else { none },
+  )
+}
 
-  var legs_by_module = List.filled(plan.start.size, List<Leg>())
-  for leg in legs { legs_by_module[leg.module].push(leg) }
-  for i, home in plan.start.keys() { parts.push(module(plan, film, home, legs_by_module[i])) }
+// All that's on the stage, from back to front.
+fn layers(played: Show, film: Film, scenes: [Scene]) -> Text {
+  var parts = List<Text>()
+  for act, scene in scenes {
+    parts.push(outline(film, act, played.acts[act].plan.target))
+    parts.append(scene.legs.map(leg => trail(film, act, leg)))
+  }
 
-  if not plan.is_complete() {
-    crosses = plan.target.difference(plan.occupied).map(cell => stamp("unfilled", cell))
-    parts.push(film.show(crosses.join(""), film.ticks))
+  parts.append(tracks(played, scenes).map(track => module(played, film, track)))
+
+  if not played.is_complete() {
+    stuck = played.ending()
+    crosses = stuck.target.difference(stuck.occupied).map(cell => stamp("unfilled", cell))
+    parts.push(film.show(crosses.join(""), film.end()))
   }
 
   parts.join("\n")
 }
 
-// The title, which counts the trips and then says how the plan turned out.
-fn captions(plan: Plan, film: Film, legs: [Leg]) -> Text {
-  opening = caption(plan.start.size.with_noun("module", "modules"), text_color)
-  var parts: List<Text> = [film.show(opening, until: 0)]
-  for i, leg in legs {
-    until = legs.get(i + 1).map(next => next.first().tick) else film.ticks
-    parts.push(
-      film.show(caption("Trip {i + 1} of {legs.size}", text_color), leg.first().tick, until)
-    )
+// The title, which counts the acts and their trips, and then says how the show turned out.
+fn captions(played: Show, film: Film, scenes: [Scene]) -> Text {
+  opening = caption(scenes[0].homes.size.with_noun("module", "modules"), text_color)
+  var parts: List<Text> = [film.show(opening, until: Cue { act: 0 })]
+  for act, scene in scenes {
+    heading = "Act {act + 1} of {played.length}"
+    trip = if played.length == 1 { "Trip" } else { "{heading}, trip" }
+    for i, leg in scene.legs {
+      words = caption("{trip} {i + 1} of {scene.legs.size}", text_color)
+      until = scene.legs.get(i + 1).map(next => next.first().tick) else scene.ticks()
+      parts.push(film.show(words, Cue { act, tick: leg.first().tick }, Cue { act, tick: until }))
+    }
+
+    if act < film.last_act() {
+      words = caption("{heading} done", text_color)
+      parts.push(film.show(words, Cue { act, tick: scene.ticks() }, Cue { act: act + 1 }))
+    }
   }
 
-  outcome = if plan.is_complete() { Status.placed } else { Status.stranded }
-  parts.push(film.show(caption(report.headline(plan), outcome.color), film.ticks))
+  outcome = if played.is_complete() { Status.placed } else { Status.stranded }
+  parts.push(film.show(caption(report.headline(played), outcome.color), film.end()))
   parts.join("\n")
 }
 
 fn caption(words: Str, color: Str) -> Text { "<text class='caption' fill='{color}'>{words}</text>" }
 
 // A key to the colors, centered on the origin.
-fn legend(plan: Plan) -> Text {
+fn legend(played: Show) -> Text {
   var entries: List<(Str, Str, Str)> = [
     ("module", Status.waiting.color, Status.waiting.label),
     ("module", moving_color, "moving"),
@@ -215,7 +294,7 @@ fn legend(plan: Plan) -> Text {
     ("goal", "none", "target"),
   ]
 
-  if not plan.is_complete() {
+  if not played.is_complete() {
     entries.push(("module", Status.stranded.color, Status.stranded.label))
     entries.push(("unfilled", "none", "unfilled"))
   }
@@ -230,23 +309,23 @@ fn legend(plan: Plan) -> Text {
   parts.join("\n")
 }
 
-// The animation of a complete plan repeats. That of a stuck plan stops where it got stuck.
-pub fn render(plan: Plan, seconds: F64?) -> Text {
-  legs = timeline.scenes(Show([Act { from: "", to: "", plan }], 1))[0].legs
-  film = Film(legs, seconds, repeats: plan.is_complete())
-  stage = Stage(plan, legs)
+// The animation of a complete show repeats. That of a stuck show stops where it got stuck.
+pub fn render(played: Show, seconds: F64?) -> Text {
+  scenes = timeline.scenes(played)
+  film = Film(scenes, seconds, repeats: played.is_complete())
+  stage = Stage(played, scenes)
   height = (F64(header_height + footer_height) + stage.height()).ceil()
   """
     <svg xmlns='http://www.w3.org/2000/svg' viewBox='0 0 {page_width} {height}' font-family='sans-serif'>
-    <title>{report.headline(plan)}</title>
+    <title>{report.headline(played)}</title>
     {definitions}
     <rect width='{page_width}' height='{height}' fill='#111827'/>
-    {stage.frame(scene(plan, film, legs))}
+    {stage.frame(layers(played, film, scenes))}
     <g transform='translate({page_width / 2} {header_height / 2})'>
-    {captions(plan, film, legs)}
+    {captions(played, film, scenes)}
     </g>
     <g transform='translate({page_width / 2} {height - F64(footer_height / 2)})'>
-    {legend(plan)}
+    {legend(played)}
     </g>
     </svg>
 

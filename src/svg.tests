@@ -1,7 +1,9 @@
 // These tests read the motion back from the SVG's text, and watch it as an audience would.
+import arrays
 import random
-import ./helpers { cell, double_spiral, random_shape, squares }
+import ./helpers { cell, double_spiral, drawings, random_shape, show_of, squares }
 import ./planner
+import ./show
 import ./viewer { Point }
 
 // A module's movement between two of its keys.
@@ -12,6 +14,8 @@ data Motion {
   stills: List<Cell> = [],  // where a viewer that can't animate shows them
   runs: List<Run> = [],     // in order of time
 }
+
+fn picture_of(plan: Plan) -> Text { render(show_of([plan]), none) }
 
 fn between(text: Str, before: Str, after: Str) -> Str {
   rest = text.cut_text(before).1 else panic("there's no {before}")
@@ -71,17 +75,22 @@ fn watch(motion: Motion) -> List<(Cell, Cell)> {
   steps
 }
 
-fn check_animation(start: Set<Cell>, target: Set<Cell>, seconds: F64? = none) {
-  plan = planner.make(start, target)
-  picture = render(plan, seconds)
+fn play(shapes: [Set<Cell>]) -> Show {
+  drawn = drawings(shapes)
+  show.make(drawn[0], drawn[1..])
+}
+
+fn check_animation(shapes: [Set<Cell>], seconds: F64? = none) {
+  played = play(shapes)
+  picture = render(played, seconds)
   motion = read_motion(picture)
-  expect motion.homes.size == start.size and Set.of(motion.homes) == start
-  expect picture.contains("Complete") == (Set.of(motion.stills) == target)
+  expect motion.homes.size == shapes[0].size and Set.of(motion.homes) == shapes[0]
+  expect picture.contains("Complete") == (Set.of(motion.stills) == shapes[played.acts.size])
 
   // A slide is one step and a swing is two, and nothing else is shown.
   steps = watch(motion)
   var shown = 0
-  for trip in plan.trips {
+  for trip in played.acts.flat_map(act => act.plan.trips) {
     for i in 1..trip.size {
       expect steps[shown].0 == trip[i - 1]
       shown += trip[i - 1].distance(trip[i])
@@ -101,18 +110,29 @@ test "the animation shows the plan, and keeps the rules" (
 ) {
   var rng = random.new(seed)
   start = random_shape(edit rng, size, is_thin.0)
-  check_animation(start, random_shape(edit rng, size, is_thin.1))
+  check_animation([start, random_shape(edit rng, size, is_thin.1)])
+}
+
+test "the same modules play every act, and none jumps between two" (seed: u32, size: RobotSize) {
+  var rng = random.new(seed)
+  [a, b, c] = arrays.map([false, true, true], is_thin => random_shape(edit rng, size, is_thin))
+  check_animation([a, b, b, c, a])
+}
+
+test "many holds don't blur the moves of a quick show" {
+  (bar, tower) = (squares("#".repeat(12)), squares("#/".repeat(12)))
+  check_animation(List.filled(2000, bar) + [tower], 1.0)
 }
 
 test "a long plan keeps the rules at any speed" {
-  check_animation(double_spiral(), squares("#".repeat(38)), each(1.0, 100_000.0))
+  check_animation([double_spiral(), squares("#".repeat(38))], each(1.0, 100_000.0))
 }
 
-test "a plan with no moves is still drawn" { check_animation(squares("##"), squares("##"), 5.0) }
+test "a plan with no moves is still drawn" { check_animation([squares("##"), squares("##")], 5.0) }
 
 test "only a complete plan repeats" {
-  expect render(planner.make(squares("##"), squares("#/#")), none).contains("indefinite")
-  expect not render(planner.make(squares("#"), squares(".#")), none).contains("indefinite")
+  expect picture_of(planner.make(squares("##"), squares("#/#"))).contains("indefinite")
+  expect not picture_of(planner.make(squares("#"), squares(".#"))).contains("indefinite")
 }
 
 test "the title and the last caption give the outcome, in its color" {
@@ -121,20 +141,20 @@ test "the title and the last caption give the outcome, in its color" {
     (".##", "Stuck after 0 moves in 0 trips, with 1 square unfilled", Status.stranded),
   )
 
-  picture = render(Plan(squares("##"), squares(target)), none)
+  picture = picture_of(Plan(squares("##"), squares(target)))
   expect between(picture, "<title>", "</title>") == words
   expect picture.contains("fill='{status.color}'>{words}</text>")
 }
 
 test "each trip has a trail and a caption" {
-  picture = render(planner.make(squares("###"), squares("#/#/#")), none)
+  picture = picture_of(planner.make(squares("###"), squares("#/#/#")))
   expect picture.count("class='trail'") == 2
   expect picture.contains(">Trip 1 of 2<") and picture.contains(">Trip 2 of 2<")
   expect not picture.contains("href='#unfilled'") and not picture.contains("stranded")
 }
 
 test "a stuck plan ends with its stranded modules and unfilled squares marked" {
-  picture = render(Plan(squares("##"), squares(".##")), none)
+  picture = picture_of(Plan(squares("##"), squares(".##")))
   expect picture.contains("translate(0,0)' fill='{Status.stranded.color}'")
   expect picture.contains("translate(1,0)' fill='{Status.placed.color}'")
   expect picture.count("<use href='#unfilled' x=") == 1
@@ -142,7 +162,7 @@ test "a stuck plan ends with its stranded modules and unfilled squares marked" {
 }
 
 test "a module fits in its square, and all that's used is defined" {
-  picture = render(Plan(squares("##"), squares(".##")), none)
+  picture = picture_of(Plan(squares("##"), squares(".##")))
   shapes = viewer.read(picture).children.filter(it => it.name == "defs")[0].children
   for reference in picture.split_text("href='#").list()[1..] {
     expect shapes.count(shape => shape.get("id") == reference.cut('\'').0) == 1
@@ -156,7 +176,7 @@ test "a module fits in its square, and all that's used is defined" {
 
 test "the whole floor is on the page, between the caption and the legend" {
   shape = squares(each("#", "////.....##", "#".repeat(200), "#/".repeat(200)))
-  page = viewer.read(render(Plan(shape, shape), none))
+  page = viewer.read(picture_of(Plan(shape, shape)))
   [stage, header, key] = page.children.filter(it => it.name == "g")[..] else panic("no stage")
   (x, y) = (stage.children[0].number("x"), stage.children[0].number("y"))
   (width, height) = (stage.children[0].number("width"), stage.children[0].number("height"))
@@ -170,12 +190,25 @@ test "the whole floor is on the page, between the caption and the legend" {
   expect bottom_right.y + 10.0 <= key.placement().y <= page_end.y - 10.0
 }
 
-fn default_seconds(target: Str) -> F64 {
-  picture = render(planner.make(squares("##"), squares(target)), none)
+fn default_seconds(shapes: [Str]) -> F64 {
+  picture = render(play(shapes.map(shape => squares(shape))), none)
   between(picture, "dur='", "s'").to_float() else panic("not a duration")
 }
 
 test "unless a length is asked for, a short plan is brisk and a long one takes a minute" {
-  expect default_seconds(".##") == 4.333  // That's four ticks, and the two pauses.
-  expect default_seconds(".".repeat(200) + "##") == 64.0
+  expect default_seconds(["##", ".##"]) == 4.333  // That's four ticks, and the two pauses.
+  expect default_seconds(["##", ".".repeat(200) + "##"]) == 64.0
+}
+
+test "a show may take a minute for each act, however its moves are shared among them" {
+  far = ".".repeat(400) + "##"
+  expect default_seconds(["##", ".##", "##"]) == 6.667
+  expect default_seconds(["##", "##", far]) == 126.0
+  expect default_seconds(["##", far, "##", far]) == 188.0
+}
+
+test "an act that's never played adds no time" {
+  (here, far) = (squares("##"), squares(".".repeat(400) + "##"))
+  stuck = show_of([planner.make(here, far), Plan(far, here)], unplayed: 3)
+  expect between(render(stuck, none), "dur='", "s'") == "126.000"
 }
