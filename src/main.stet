@@ -1,4 +1,4 @@
-// blockbot START TARGET [-o FILE] [--seconds N] [--no-unwind]
+// blockbot START TARGET... [-o FILE] [--seconds N] [--no-unwind] [--loop]
 import cli
 import io
 import system
@@ -7,32 +7,40 @@ import ./report
 import ./show { Drawing }
 import ./svg
 
-// Plans and animates how a robot of square modules rebuilds itself from one shape into another.
+// Plans and animates how a robot of square modules rebuilds itself from one shape into others.
 data Options {
   start: cli.File,    // a text file with # for each module, and . or a space for each gap
-  target: cli.File,   // the shape to build, drawn on the same grid
+  targets: Targets,   // the shapes to build, in order, drawn on the same grid
   out: cli.File?,     // save the SVG here, instead of printing it
   seconds: Seconds?,  // how long all the moves take
   no_unwind: Bool,    // stop where the plan gets stuck, instead of unwinding the shapes
+  loops: Bool,        // end by going back to START, so that the film repeats with no jump
 }
+
+type Targets = List<cli.File> where it.size > 0
 
 // A browser keeps an animation's times in 32 bits, as fractions of its length. In a film that's
 // much longer than this, they're too coarse to time the pauses.
 type Seconds = Int where 1 <= it <= 100_000, "has to be from 1 to 100000"
 
 Options is cli.Cli {
-  start as "START", target as "TARGET", out as "-o --out", seconds as "--seconds N"
+  start as "START",
+  targets as "TARGET",
+  out as "-o --out",
+  seconds as "--seconds N",
+  loops as "--loop"
 }
 
 type Failure = bad_input(Text) | output_lost(Text)
 
-// The SVG goes where it was asked for, and to a file only once that's found to be neither drawing.
+// The SVG goes where it was asked for, and to a file only once that's found to be none of the
+// drawings.
 claim before io.save_or_print(out, _) {
   last cli.read<Options>(_, _, _, _, _) returned options
     and identical(out, options.out?.path())
     and if out is some(path) {
       io.is_same_file(options.start.path(), path) returned false
-        and io.is_same_file(options.target.path(), path) returned false
+        and every target in options.targets { io.is_same_file(target.path(), path) returned false }
     }
 }
 
@@ -54,16 +62,31 @@ fn read_drawing(file: cli.File, out: cli.File?) -> Drawing {
   Drawing { name: file.text(), cells }
 }
 
+fn check_sizes(start: Drawing, targets: [Drawing]) {
+  size = start.cells.size
+  other = targets.first_where(target => target.cells.size != size) else return
+  fail Failure.bad_input(
+    if targets.size == 1 {
+      "the start has {size.with_noun("module", "modules")}, but the target has {other.cells.size}"
+    } else {
+      "{other.name} has {other.cells.size.with_noun("module", "modules")}, but the start has {size}"
+    }
+  )
+}
+
 // Returns 0 for a complete show, and 1 for one that got stuck.
 fn run(options: Options) -> u8 {
-  // There's one show, from the first drawing to the second.
+  // There's one show, through the drawings in the order that they were given.
   claim show.make.calls.size <= 1
   claim before show.make(start, targets, _) {
     (any read_drawing(file, _) returned shape {
       identical(file, options.start) and identical(shape, start)
     })
-      and any read_drawing(file, _) returned shape {
-        identical(file, options.target) and identical([shape], targets)
+      and targets.size == options.targets.size
+      and every i in 0..targets.size {
+        any read_drawing(file, _) returned shape {
+          identical(file, options.targets[i]) and identical(shape, targets[i])
+        }
       }
   }
 
@@ -81,13 +104,11 @@ fn run(options: Options) -> u8 {
   }
 
   start = read_drawing(options.start, options.out)
-  target = read_drawing(options.target, options.out)
-  if start.cells.size != target.cells.size {
-    modules = start.cells.size.with_noun("module", "modules")
-    fail Failure.bad_input("the start has {modules}, but the target has {target.cells.size}")
-  }
+  targets = options.targets.map(file => read_drawing(file, options.out))
+  check_sizes(start, targets)
 
-  played = show.make(start, [target], show.Settings { may_unwind: not options.no_unwind })
+  settings = show.Settings { loops: options.loops, may_unwind: not options.no_unwind }
+  played = show.make(start, targets, settings)
   picture = svg.render(played, options.seconds.map(seconds => F64(seconds)))
   io.save_or_print(options.out?.path(), add => add(picture)) catch e {
     fail Failure.output_lost(e.unquoted())

@@ -177,3 +177,117 @@ test "bad input is explained" with scenarios {
     expect run_command("bar").exit_code == 2
   })
 }
+
+fn with_show(scene: fn()) {
+  files = [
+    ("bar.txt", "###\n"),
+    ("hook.txt", "##\n.#\n"),
+    ("tower.txt", "#\n#\n#\n"),
+    ("block.txt", "##\n##\n"),
+    ("dot.txt", "#\n"),
+    ("next.txt", ".#\n"),
+  ]
+  scenarios.run(main, autostart: false, files: files.map(x => (x.0, x.1.bytes)), scene)
+}
+
+fn summarized(lines: Str, exit_code: u8 = 0) -> CommandResult {
+  CommandResult { exit_code, stderr: "{lines}\n" }
+}
+
+test "several targets are built in turn, and one may come twice" with scenarios {
+  with_show(() => {
+    expect run_command("bar.txt hook.txt hook.txt tower.txt -o show.svg") == summarized("""
+      Complete: 4 moves in 3 trips.
+      Act 1, bar.txt to hook.txt: 1 move in 1 trip.
+      Act 2, hook.txt to hook.txt: 0 moves in 0 trips.
+      Act 3, hook.txt to tower.txt: 3 moves in 2 trips.
+      """)
+
+    picture = run_command("bar.txt hook.txt hook.txt tower.txt --seconds 1").stdout
+    expect [0.5, 1.01, 2.0, 4.0, 5.99, 6.01, 9.01].map(moment => caption_at(picture, moment)) == [
+      "3 modules",
+      "Act 1 of 3, trip 1 of 1",
+      "Act 1 of 3 done",
+      "Act 2 of 3 done",
+      "Act 3 of 3, trip 2 of 2",
+      "Complete: 4 moves in 3 trips",
+      "3 modules",
+    ]
+  })
+}
+
+test "--loop adds an act that goes back to the start" with scenarios {
+  with_show(() => {
+    expect run_command("bar.txt hook.txt --loop -o show.svg") == summarized("""
+      Complete: 2 moves in 2 trips.
+      Act 1, bar.txt to hook.txt: 1 move in 1 trip.
+      Act 2, hook.txt to bar.txt: 1 move in 1 trip.
+      """)
+
+    expect run_command("bar.txt hook.txt bar.txt").stdout == read_file("show.svg")
+  })
+}
+
+test "a show that's stuck in its first act still has that act's line" with scenarios {
+  with_show(() => {
+    expect run_command("dot.txt next.txt {each("dot.txt", "--loop")} -o show.svg") == summarized(
+      """
+        Stuck after 0 moves in 0 trips, with 1 square unfilled.
+        Act 1, dot.txt to next.txt: stuck after 0 moves in 0 trips.
+        A lone module has nothing to move along.
+
+        o+
+
+        # in place   o out of place   + unfilled
+        """,
+      exit_code: 1,
+    )
+  })
+}
+
+test "a show ends in the first act that's stuck, with that act's reason and map" with scenarios {
+  with_show(() => {
+    write_file("house.txt", house)
+    write_file("spiral.txt", spiral)
+    alone = run_command("house.txt spiral.txt --no-unwind").stderr
+    expect run_command("house.txt house.txt spiral.txt house.txt --no-unwind -o show.svg")
+      == summarized(
+        """
+          Stuck after 489 moves in 36 trips, with 3 squares unfilled.
+          Act 1, house.txt to house.txt: 0 moves in 0 trips.
+          Act 2, house.txt to spiral.txt: stuck after 489 moves in 36 trips.
+          {alone.lines()[1..].join("\n")}
+          """,
+        exit_code: 1,
+      )
+  })
+}
+
+test "of three drawings or more, the first whose size differs is named" with scenarios {
+  with_show(() => {
+    expect run_command("bar.txt hook.txt block.txt")
+      == refusal("block.txt has 4 modules, but the start has 3")
+    expect run_command("bar.txt dot.txt block.txt")
+      == refusal("dot.txt has 1 module, but the start has 3")
+    expect run_command("bar.txt block.txt --loop")
+      == refusal("the start has 3 modules, but the target has 4")
+  })
+}
+
+test "a drawing is checked even if the show would be stuck before it" with scenarios {
+  with_show(() => {
+    expect run_command("dot.txt next.txt bar.txt")
+      == refusal("bar.txt has 3 modules, but the start has 1")
+    expect run_command("dot.txt next.txt missing") == refusal("missing: no such file or folder")
+  })
+}
+
+test "the SVG replaces none of a show's drawings" with scenarios {
+  with_show(() => {
+    name = each("bar.txt", "hook.txt", "tower.txt")
+    before = read_file(name)
+    expect run_command("bar.txt hook.txt tower.txt -o {name}")
+      == refusal("the SVG would replace the drawing {name}")
+    expect read_file(name) == before
+  })
+}

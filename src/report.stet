@@ -1,7 +1,7 @@
 // Says in words how a show turned out.
 import ./grid { Bounds, Cell }
 import ./plan { Plan }
-import ./show { Show }
+import ./show { Act, Show }
 
 // Whether the words begin by calling the show complete if it is, and stuck if it isn't.
 pub spec fn gives_verdict(words: [u8], played: Show) -> Bool {
@@ -25,11 +25,22 @@ pub fn headline(played: Show) -> Text {
   "Stuck after {moves}, with {unfilled.with_noun("square", "squares")} unfilled"
 }
 
-// The headline, and for a show that got stuck, why and where.
+fn act_line(number: Int, act: Act) -> Text {
+  outcome = if act.plan.is_complete() { "" } else { "stuck after " }
+  moves = tally(act.plan.move_count(), act.plan.trips.size)
+  "Act {number}, {act.from} to {act.to}: {outcome}{moves}."
+}
+
+// The headline, a line for each act, and for a show that got stuck, why and where.
 pub fn summary(played: Show) -> Text {
   claim gives_verdict(result, played)
 
-  if played.is_complete() { return "{headline(played)}." }
+  var lines = "{headline(played)}."
+  if played.length > 1 {
+    for i, act in played.acts { lines.add("\n{act_line(i + 1, act)}") }
+  }
+
+  if played.is_complete() { return lines }
   plan = played.ending()
   reason = if plan.occupied.size == 1 {
     "A lone module has nothing to move along."
@@ -38,7 +49,7 @@ pub fn summary(played: Show) -> Text {
   }
 
   """
-    {headline(played)}.
+    {lines}
     {reason}
 
     {map(plan)}

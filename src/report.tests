@@ -21,6 +21,23 @@ test "an unfinished plan shows what's left to do" {
     """
 }
 
+test "a stuck show totals its acts, and gives the map of the last one played" {
+  var first = Plan(squares("/##"), squares(".#/.#")), second = Plan(first.target, squares("/..##"))
+  first.add([cell(0, 1), cell(1, 0)])
+  second.add([cell(1, 0), cell(2, 1), cell(1, 2)])
+  expect summary(show_of([first, second], unplayed: 1)) == """
+    Stuck after 3 moves in 2 trips, with 2 squares unfilled.
+    Act 1, 0.txt to 1.txt: 1 move in 1 trip.
+    Act 2, 1.txt to 2.txt: stuck after 2 moves in 1 trip.
+    The planner found no way to bring another module to a square that's safe to fill.
+
+    o++
+    o
+
+    # in place   o out of place   + unfilled
+    """
+}
+
 type RobotSize = Int where 2 <= it <= 12
 
 test "the map shows where the modules are after the last trip" (seed: u32, size: RobotSize) {
