@@ -2,7 +2,7 @@
 // show. They know a color only by its label in the legend, as the audience does.
 import random
 import ./grid { Cell }
-import ./helpers { double_spiral, random_shape, show_of, squares }
+import ./helpers { double_spiral, drawings, random_shape, show_of, squares }
 import ./plan { Plan }
 import ./planner
 import ./report
@@ -252,4 +252,15 @@ test "the holds are as long at any speed" {
   (flat, upright) = (squares("##"), squares("#/#"))
   plans = [planner.make(flat, upright), planner.make(upright, upright), planner.make(upright, flat)]
   check_show(show_of(plans), each(1.0, 60.0, 3600.0, 100_000.0))
+}
+
+test "the stage reaches a place that's left of and above the first square" {
+  drawn = drawings([squares("#####"), squares("#/#/#/#/#"), squares("/...####/...#")])
+  played = show.make(drawn[0], drawn[1..], show.Settings { places: true, loops: true })
+  expect played.acts[0].plan.target.any(cell => cell.y < 0)
+  check_show(played)
+
+  sideways = show.make(drawn[1], [drawn[0]], show.Settings { places: true })
+  expect sideways.ending().target.any(cell => cell.x < 0)
+  check_show(sideways)
 }

@@ -1,4 +1,4 @@
-// blockbot START TARGET... [-o FILE] [--seconds N] [--no-unwind] [--loop]
+// blockbot START TARGET... [-o FILE] [--seconds N] [--no-unwind] [--place] [--loop]
 import cli
 import io
 import system
@@ -14,6 +14,7 @@ data Options {
   out: cli.File?,     // save the SVG here, instead of printing it
   seconds: Seconds?,  // how long all the moves take
   no_unwind: Bool,    // stop where the plan gets stuck, instead of unwinding the shapes
+  place: Bool,        // shift each target to a nearby place that takes few moves
   loops: Bool,        // end by going back to START, so that the film repeats with no jump
 }
 
@@ -107,7 +108,12 @@ fn run(options: Options) -> u8 {
   targets = options.targets.map(file => read_drawing(file, options.out))
   check_sizes(start, targets)
 
-  settings = show.Settings { loops: options.loops, may_unwind: not options.no_unwind }
+  settings = show.Settings {
+    places: options.place,
+    loops: options.loops,
+    may_unwind: not options.no_unwind,
+  }
+
   played = show.make(start, targets, settings)
   picture = svg.render(played, options.seconds.map(seconds => F64(seconds)))
   io.save_or_print(options.out?.path(), add => add(picture)) catch e {

@@ -183,6 +183,9 @@ fn with_show(scene: fn()) {
     ("bar.txt", "###\n"),
     ("hook.txt", "##\n.#\n"),
     ("tower.txt", "#\n#\n#\n"),
+    ("far.txt", "\n\n.....##\n......#\n"),
+    ("flat.txt", "##\n"),
+    ("up.txt", "#\n#\n"),
     ("block.txt", "##\n##\n"),
     ("dot.txt", "#\n"),
     ("next.txt", ".#\n"),
@@ -289,5 +292,37 @@ test "the SVG replaces none of a show's drawings" with scenarios {
     expect run_command("bar.txt hook.txt tower.txt -o {name}")
       == refusal("the SVG would replace the drawing {name}")
     expect read_file(name) == before
+  })
+}
+
+test "--place gives even one act a line, but leaves its captions plain" with scenarios {
+  with_show(() => {
+    expect run_command("flat.txt up.txt --place -o show.svg") == summarized("""
+      Complete: 1 move in 1 trip.
+      Act 1, flat.txt to up.txt shifted by (0, -1): 1 move in 1 trip.
+      """)
+
+    expect caption_at(run_command("flat.txt up.txt --place").stdout, 1.01) == "Trip 1 of 1"
+    expect run_command("flat.txt flat.txt --place").stderr.contains(" shifted by (0, 0): 0 moves")
+  })
+}
+
+test "each target is placed by the one before, and the way back isn't placed" with scenarios {
+  with_show(() => {
+    expect run_command("bar.txt tower.txt far.txt --place --loop -o show.svg") == summarized("""
+      Complete: 4 moves in 4 trips.
+      Act 1, bar.txt to tower.txt shifted by (1, -1): 2 moves in 2 trips.
+      Act 2, tower.txt to far.txt shifted by (-5, -2): 1 move in 1 trip.
+      Act 3, far.txt to bar.txt: 1 move in 1 trip.
+      """)
+  })
+}
+
+test "placing the robot by the heart saves most of the moves" with scenarios {
+  with_show(() => {
+    write_file("heart", heart)
+    write_file("robot", robot)
+    expect run_command("heart robot").stderr.starts_with("Complete: 1,354 moves ")
+    expect run_command("heart robot --place").stderr.starts_with("Complete: 206 moves ")
   })
 }

@@ -26,9 +26,10 @@ pub fn headline(played: Show) -> Text {
 }
 
 fn act_line(number: Int, act: Act) -> Text {
+  shift = act.shift.map(it => " shifted by ({it.dx}, {it.dy})") else ""
   outcome = if act.plan.is_complete() { "" } else { "stuck after " }
   moves = tally(act.plan.move_count(), act.plan.trips.size)
-  "Act {number}, {act.from} to {act.to}: {outcome}{moves}."
+  "Act {number}, {act.from} to {act.to}{shift}: {outcome}{moves}."
 }
 
 // The headline, a line for each act, and for a show that got stuck, why and where.
@@ -36,7 +37,7 @@ pub fn summary(played: Show) -> Text {
   claim gives_verdict(result, played)
 
   var lines = "{headline(played)}."
-  if played.length > 1 {
+  if played.length > 1 or played.acts[0].shift is not none {
     for i, act in played.acts { lines.add("\n{act_line(i + 1, act)}") }
   }
 

@@ -1,12 +1,18 @@
 // A show takes the robot through several shapes. Each change of shape is an act.
 import ./grid { Cell }
+import ./placing { Shift }
 import ./plan { Plan }
 import ./planner
 
 pub data Drawing { name: Text, cells: Set<Cell> }
 
 // A plan, with the names of the drawings that it goes between.
-pub data Act { from: Text, to: Text, plan: Plan }
+pub data Act {
+  from: Text,
+  to: Text,
+  plan: Plan,
+  shift: Shift? = none,  // of its target, if that was placed
+}
 
 pub type Show {
   pub readonly acts: List<Act>,  // those that are played, which end with the first that's stuck
@@ -39,7 +45,7 @@ pub fn Show.is_complete(self) -> Bool {
   @ending().is_complete()
 }
 
-pub data Settings { loops: Bool = false, may_unwind: Bool = true }
+pub data Settings { places: Bool = false, loops: Bool = false, may_unwind: Bool = true }
 
 pub fn make(start: Drawing, targets: [Drawing], settings: Settings = Settings {}) -> Show {
   require not targets.is_empty()
@@ -47,15 +53,28 @@ pub fn make(start: Drawing, targets: [Drawing], settings: Settings = Settings {}
   length = targets.size + if settings.loops { 1 } else { 0 }
   var acts = List<Act>(), before = copy start
   for i in 0..length {
-    target = if i < targets.size { targets[i] } else { start }
-    plan = planner.make(before.cells, target.cells, settings.may_unwind)
-    acts.push(Act { from: before.name, to: target.name, plan })
-    if not plan.is_complete() { break }
+    act = if i < targets.size {
+      plan_act(before, targets[i], settings.places, settings.may_unwind)
+    } else {
+      plan_act(before, start, places: false, may_unwind: settings.may_unwind)
+    }
+
+    acts.push(act)
+    if not act.plan.is_complete() { break }
 
     // The planner breaks ties by the order of the squares. So the next act starts from the drawing,
     // as it would alone, and not from the same squares in the order that they were filled.
-    before = Drawing { name: target.name, cells: plan.target }
+    before = Drawing { name: act.to, cells: act.plan.target }
   }
 
   Show(acts, length)
+}
+
+fn plan_act(from: Drawing, to: Drawing, places: Bool, may_unwind: Bool) -> Act {
+  if places {
+    place = placing.place(from.cells, to.cells, may_unwind)
+    Act { from: from.name, to: to.name, plan: place.plan, shift: place.shift }
+  } else {
+    Act { from: from.name, to: to.name, plan: planner.make(from.cells, to.cells, may_unwind) }
+  }
 }

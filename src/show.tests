@@ -15,9 +15,19 @@ test "each act is planned as its pair would be alone, until one is stuck" (
   story = drawn + drawn.first_items(if settings.loops { 1 } else { 0 })
   made = make(drawn[0], drawn[1..], settings)
   expect made.length == story.size - 1
+  var before = story[0].cells
   for i, act in made.acts {
-    alone = planner.make(story[i].cells, story[i + 1].cells, settings.may_unwind)
-    expect act == Act { from: story[i].name, to: story[i + 1].name, plan: alone }
+    (from, to) = (story[i], story[i + 1])
+    shift = if settings.places and i < count {
+      some(placing.place(before, to.cells, settings.may_unwind).shift)
+    } else {
+      none
+    }
+
+    target = shift.map(it => it.apply(to.cells)) else to.cells
+    alone = planner.make(before, target, settings.may_unwind)
+    expect act == Act { from: from.name, to: to.name, plan: alone, shift }
+    before = target
     expect alone.is_complete() == (made.is_complete() or i + 1 < made.acts.size)
   }
 
