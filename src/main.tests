@@ -9,6 +9,7 @@ const spiral: [u8] = embed "../examples/spiral.txt"
 const house: [u8] = embed "../examples/house.txt"
 const heart: [u8] = embed "../examples/heart.txt"
 const robot: [u8] = embed "../examples/robot.txt"
+const cottage: [u8] = embed "../examples/cottage.txt"
 const readme: Str = embed "../README.md"
 
 fn with_tool(scene: fn()) {
@@ -141,15 +142,20 @@ test "the spiral gets stuck only with --no-unwind" with scenarios {
   })
 }
 
+// The indented lines below a command in the README.
+fn readme_output(arguments: Str) -> Text {
+  below = readme.cut_text("out/blockbot {arguments}\n\n").1 else panic("the example is gone")
+  lines = below.lines()
+  end = lines.find_where(line => not line.is_empty() and not line.starts_with("    "))
+    else panic("the example doesn't end")
+  lines[..end - 1].map(line => "{line.trim_prefix("    ")}\n").join("")
+}
+
 test "the README's stuck example is what's printed, and what's animated" with scenarios {
   with_tool(() => {
     write_file("house", house)
     write_file("spiral", spiral)
-    (_, some(below)) = readme.cut_text(
-      "house.txt examples/spiral.txt --no-unwind -o out/stuck.svg\n\n"
-    ) else panic("the example is gone")
-
-    example = below.cut_text("\n## ").0.lines().map(line => "{line.trim_prefix("    ")}\n").join("")
+    example = readme_output("examples/house.txt examples/spiral.txt --no-unwind -o out/stuck.svg")
     expect run_command("house spiral --no-unwind -o stuck.svg")
       == CommandResult { exit_code: 1, stderr: example }
 
@@ -324,5 +330,25 @@ test "placing the robot by the heart saves most of the moves" with scenarios {
     write_file("robot", robot)
     expect run_command("heart robot").stderr.starts_with("Complete: 1,354 moves ")
     expect run_command("heart robot --place").stderr.starts_with("Complete: 206 moves ")
+  })
+}
+
+test "the README's show is what's printed, and it ends where it began" with scenarios {
+  files: List<(Str, [u8])> = [
+    ("examples/heart.txt", heart),
+    ("examples/robot.txt", robot),
+    ("examples/cottage.txt", cottage),
+    ("out/show.svg", "older"),
+  ]
+  scenarios.run(main, autostart: false, files: files, () => {
+    arguments =
+      "examples/heart.txt examples/robot.txt examples/cottage.txt --place --loop -o out/show.svg"
+    expect run_command(arguments) == CommandResult { stderr: readme_output(arguments) }
+    page = viewer.read(read_file("out/show.svg") else panic("nothing was saved"))
+    stage = page.children.filter(it => it.name == "g")[0]
+    modules = stage.children.filter(it => it.get("href") == "#module")
+    expect modules.size == 74
+      and modules.map(it => it.get("transform", 0.0) else "").sorted()
+        == modules.map(it => it.get("transform") else "").sorted()
   })
 }

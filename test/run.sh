@@ -20,6 +20,14 @@ test "$(tail -n 1 plan.svg)" = '</svg>'
 # The same drawings always give the same picture.
 "$PROGRAM" square bar 2> summary | cmp - plan.svg
 
+# A show has the same modules throughout, however many drawings it reads.
+rectangle 36 24 50 > wide
+rectangle 24 36 0 > tall
+"$PROGRAM" wide tall tall wide --place --loop -o show.svg 2> summary
+grep -q '^Complete: ' summary
+test "$(grep -c '^Act ' summary)" = 4
+test "$(grep -c "^<use href='#module' transform" show.svg)" = 864
+
 # A plan that's stuck still has a picture.
 rectangle 1 1 0 > here
 rectangle 1 1 5 > there
@@ -33,5 +41,11 @@ grep -q '>Stuck after ' stuck.svg
 ln -s there link
 code=0
 "$PROGRAM" here there -o link 2> summary || code=$?
+test "$code" = 2
+test "$(cat there)" = '.....#'
+
+# Nor is one that comes later in a show.
+code=0
+"$PROGRAM" here here there -o link 2> summary || code=$?
 test "$code" = 2
 test "$(cat there)" = '.....#'
