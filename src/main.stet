@@ -91,6 +91,12 @@ fn run(options: Options) -> u8 {
       }
   }
 
+  claim before show.make(_, _, settings) {
+    settings.places == options.place
+      and settings.loops == options.loops
+      and settings.may_unwind != options.no_unwind
+  }
+
   // The picture, the summary and the exit code are all about that show.
   claim before svg.render(drawn, _) { last show.make returned made and identical(made, drawn) }
   claim before io.print_error(words) {

@@ -32,6 +32,7 @@ pub spec fn is_in_order(acts: [Act], length: Int) -> Bool {
 
 pub fn Show.new(take acts: List<Act>, length: Int) -> Show {
   proved require is_in_order(acts, length)
+  claim identical(result.acts, acts) and result.length == length
 
   Show { acts, length }
 }
@@ -49,10 +50,33 @@ pub data Settings { places: Bool = false, loops: Bool = false, may_unwind: Bool 
 
 pub fn make(start: Drawing, targets: [Drawing], settings: Settings = Settings {}) -> Show {
   require not targets.is_empty()
+  claim result.length == targets.size + if settings.loops { 1 } else { 0 }
+  claim result.acts[0].plan.start == start.cells
+
+  // The acts aim for the targets in order, and then for the start's own squares.
+  claim every i in 0..result.acts.size {
+    if i < targets.size {
+      aims_for(result.acts[i], targets[i], settings.places)
+    } else {
+      aims_for(result.acts[i], start, is_placed: false)
+    }
+  }
 
   length = targets.size + if settings.loops { 1 } else { 0 }
   var acts = List<Act>(), before = copy start
   for i in 0..length {
+    invariant acts.size == i and every act in acts { act.plan.is_complete() }
+    invariant before.cells == if i == 0 { start.cells } else { acts[i - 1].plan.occupied }
+    invariant if i > 0 { acts[0].plan.start == start.cells }
+    invariant every done in 1..i { acts[done].plan.start == acts[done - 1].plan.occupied }
+    invariant every done in 0..i {
+      if done < targets.size {
+        aims_for(acts[done], targets[done], settings.places)
+      } else {
+        aims_for(acts[done], start, is_placed: false)
+      }
+    }
+
     act = if i < targets.size {
       plan_act(before, targets[i], settings.places, settings.may_unwind)
     } else {
@@ -71,10 +95,22 @@ pub fn make(start: Drawing, targets: [Drawing], settings: Settings = Settings {}
 }
 
 fn plan_act(from: Drawing, to: Drawing, places: Bool, may_unwind: Bool) -> Act {
+  claim result.plan.start == from.cells and aims_for(result, to, places)
+
   if places {
     place = placing.place(from.cells, to.cells, may_unwind)
     Act { from: from.name, to: to.name, plan: place.plan, shift: place.shift }
   } else {
     Act { from: from.name, to: to.name, plan: planner.make(from.cells, to.cells, may_unwind) }
+  }
+}
+
+// The act's target is the drawing, moved only if it's placed, and then by the shift that's
+// reported.
+spec fn aims_for(act: Act, drawn: Drawing, is_placed: Bool) -> Bool {
+  if act.shift is some(shift) {
+    is_placed and placing.is_shifted(drawn.cells, shift, act.plan.target)
+  } else {
+    not is_placed and act.plan.target == drawn.cells
   }
 }

@@ -26,8 +26,33 @@ pub data Scene {
 pub fn Scene.ticks(self) -> Int { @legs.last().map(leg => leg.last().tick) else 0 }
 
 pub fn scenes(played: Show) -> List<Scene> {
+  claim result.size == played.acts.size
+  claim every i in 0..result.size {
+    shows_plan(result[i].homes, result[i].legs, played.acts[i].plan)
+  }
+
+  // No module jumps between two acts.
+  claim every i in 1..result.size {
+    result[i].homes == places_after(result[i - 1].homes, result[i - 1].legs)
+  }
+
   var found = List<Scene>(), places = played.acts[0].plan.start.keys()
-  for act in played.acts {
+  for done, act in played.acts {
+    invariant found.size == done
+    invariant every i in 0..done {
+      shows_plan(found[i].homes, found[i].legs, played.acts[i].plan)
+    }
+
+    invariant every i in 1..done {
+      found[i].homes == places_after(found[i - 1].homes, found[i - 1].legs)
+    }
+
+    invariant if done > 0 {
+      places == places_after(found[done - 1].homes, found[done - 1].legs)
+    }
+
+    invariant if done < played.acts.size { fills_once(places, played.acts[done].plan.start) }
+
     homes = copy places
     found.push(Scene { homes, legs: legs(act.plan, edit places) })
   }
@@ -35,26 +60,28 @@ pub fn scenes(played: Show) -> List<Scene> {
   found
 }
 
+spec fn shows_plan(homes: [Cell], shown: [Leg], checked: Plan) -> Bool {
+  // There's a leg for each trip, which shows its moves and nothing else.
+  shown.size == checked.trips.size
+    and (every i in 0..shown.size {
+      shows_trip(shown[i], replayed(checked.start, checked.trips[..i]), checked.trips[i])
+    })
+    // Only one module moves at a time, and it sets off from where it was last seen.
+    and takes_turns(shown)
+    and (every i in 0..shown.size { begins_at_module(shown[i], places_after(homes, shown[..i])) })
+    // Between legs, each square that the plan occupies has just one module, and no other has any.
+    and every i in 0..=shown.size {
+      fills_once(places_after(homes, shown[..i]), replayed(checked.start, checked.trips[..i]))
+    }
+}
+
 // `places` has each module's square, and follows it to the end of the plan.
 fn legs(checked: Plan, edit places: List<Cell>) -> List<Leg> {
   spec homes = old places
 
-  // There's a leg for each trip, which shows its moves and nothing else.
-  claim result.size == checked.trips.size
-  claim every i in 0..result.size {
-    shows_trip(result[i], replayed(checked.start, checked.trips[..i]), checked.trips[i])
-  }
-
-  // Only one module moves at a time, and it sets off from where it was last seen.
-  claim takes_turns(result)
-  claim every i in 0..result.size {
-    begins_at_module(result[i], places_after(homes, result[..i]))
-  }
-
-  // Between legs, each square that the plan occupies has just one module, and no other has any.
-  claim every i in 0..=result.size {
-    fills_once(places_after(homes, result[..i]), replayed(checked.start, checked.trips[..i]))
-  }
+  proved require fills_once(places, checked.start)
+  claim shows_plan(homes, result, checked)
+  claim places == places_after(homes, result) and fills_once(places, checked.occupied)
 
   var found = List<Leg>(), occupied = checked.start, tick = 0
   for done, trip in checked.trips {
