@@ -1,4 +1,6 @@
 // These tests run the real main on a simulated machine.
+import codec
+import sha256
 import server/scenarios { CommandResult, read_file, run_command, write_file }
 import ./grid { Cell }
 import ./helpers { show_of }
@@ -350,5 +352,24 @@ test "the README's show is what's printed, and it ends where it began" with scen
     expect modules.size == 74
       and modules.map(it => it.get("transform", 0.0) else "").sorted()
         == modules.map(it => it.get("transform") else "").sorted()
+  })
+}
+
+// These are the SHA-256 sums of what was printed before there were shows.
+test "two drawings alone give the same SVG as ever" with scenarios {
+  (start, target, options, sum) = each(
+    (heart, robot, "", "cb1bf4a1e0ff19d573ac4d5c0c8d4c18d7b3ff1b56303608d3a443d2c41f25db"),
+    (
+      house,
+      spiral,
+      " --no-unwind",
+      "c997b91c2f5f32dea2a26bf26405cd3f80867a0b61440482f47a52a1b3430fbb",
+    ),
+  )
+
+  with_tool(() => {
+    write_file("start", start)
+    write_file("target", target)
+    expect codec.hex(sha256.sha256(run_command("start target{options}").stdout)) == sum
   })
 }
