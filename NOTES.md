@@ -19,13 +19,9 @@
 
 ## Other rules
 - A swing needs just the square at its corner and the square where it lands.
-- Each change of shape is an act, planned as that pair would be alone. A drawing may come twice, and
-  an act may have no moves. `--loop` adds a last act, back to START's own squares.
-- Position counts, unless `--place` is given. That shifts each TARGET to the middle place, or to one
-  of the eight around it, whichever is complete in the fewest moves. START is never shifted.
-- The middle place brings the mean of the target's squares nearest to that of the shape before, as
-  placed, with halves going left and up. Ties go to the middle, then the highest, then the leftmost.
-  If no place is complete, the middle is taken. It may be left of or above the first square.
+- An act may have no moves.
+- A placed target may lie left of or above the drawings' first square. Each is placed by the shape
+  before it, so a long show can drift, and then the act that `--loop` adds has to travel back.
 - With several acts or `--place`, the summary has a line for each act played. A shift appears only
   with `--place`, and never for the act that `--loop` adds.
 - Every drawing is read before any sizes are compared, and both come before any planning. With three
@@ -37,11 +33,10 @@
 - If the pipe that the SVG is printed to closes early, the command ends quietly with 141, not 3.
 - The same drawings and options always give the same SVG.
 - A complete show's animation repeats, and without `--loop` it cuts back to the start to do so.
-- A show ends in the first act that's stuck. It plays once, and stays on its last picture. The
-  unfilled squares, the reason and the map are that act's.
+- A stuck show plays once, and stays on its last picture. The unfilled squares, the reason and the
+  map are those of the act that's stuck.
 - The animation holds the first shape for 1 second, the last for 3, and each one between acts for 2,
-  even after an act with no moves. That's on top of `--seconds`, which times all the moves at one
-  pace. Without it, they take at most a minute times the number of acts played.
+  even after an act with no moves. That's on top of `--seconds`, and all the moves go at one pace.
 - Outlines and colors follow the current act's target, and switch when the next act begins.
 - With several acts, captions read "Act 2 of 3, trip 5 of 40", and "Act 2 of 3 done" during its
   hold. The first caption counts the modules, and the last is the headline.
