@@ -1,5 +1,4 @@
 // These tests read the motion back from the SVG's text, and watch it as an audience would.
-import arrays
 import random
 import ./helpers { cell, double_spiral, drawings, random_shape, show_of, squares }
 import ./planner
@@ -115,8 +114,8 @@ test "the animation shows the plan, and keeps the rules" (
 
 test "the same modules play every act, and none jumps between two" (seed: u32, size: RobotSize) {
   var rng = random.new(seed)
-  [a, b, c] = arrays.map([false, true, true], is_thin => random_shape(edit rng, size, is_thin))
-  check_animation([a, b, b, c, a])
+  shapes = List.filled_by(3, i => random_shape(edit rng, size, is_thin: i > 0))
+  check_animation([0, 1, 1, 2, 0].map(i => shapes[i]))
 }
 
 test "many holds don't blur the moves of a quick show" {
