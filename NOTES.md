@@ -1,9 +1,11 @@
 # Notes
 
 ## Open questions
-- **Which acts does a stuck show count?** The ticket says "acts played" only of the headline and the
-  default length. So everywhere else, all the acts that were asked for count. A show of three that's
-  stuck in its first has captions such as "Act 1 of 3, trip 5 of 40", and a summary line for that act.
+- **What should `--trim` do where the farthest modules hold a shape together?** The farthest
+  module of a U is a corner, and taking it leaves two pieces, which rules 1 and 7 forbid. So a
+  module is passed over for as long as the rest can't spare it, and the next farthest goes. Wherever
+  the ticket's order leaves one piece, this leaves the same one. Refusing the drawing would keep the
+  rules too, but would hand the chore back to the student.
 
 ## Rules that must always hold
 1. The modules that stay still are one piece during every move. Touching at a corner doesn't count.
@@ -16,6 +18,9 @@
 7. The animation shows the plans that were checked, move for move. Through the whole film the robot
    is one piece, and no module jumps or leaves the stage. Its captions, colors and outlines are true
    at every moment.
+8. Trimming only takes modules away, and leaves every shape in one piece, with as many as the
+   smallest drawing has. From then on the trimmed shape stands for its drawing, in rule 6 too.
+9. No drawing is trimmed without `--trim`, or without the summary saying so.
 
 ## Other rules
 - A swing needs just the square at its corner and the square where it lands.
@@ -24,8 +29,12 @@
   before it, so a long show can drift, and then the act that `--loop` adds has to travel back.
 - With several acts or `--place`, the summary has a line for each act played. A shift appears only
   with `--place`, and never for the act that `--loop` adds.
-- Every drawing is read before any sizes are compared, and both come before any planning. With three
-  or more drawings, the first whose size differs from the start's is named.
+- Every drawing is read before any sizes are compared, and both come before any planning. Without
+  `--trim`, and with three or more drawings, the first whose size differs from the start's is named.
+- A drawing that's in pieces is refused even if trimming would have left just one of them.
+- A trimmed drawing is planned just as if those modules had been erased from its file.
+- The summary names a trimmed drawing even if the show is stuck before it. Names are compared as
+  they're spelled, so `a.txt` and `./a.txt` get a line each.
 - A drawing with any other character, including a tab, is refused, with its line and column.
   A file that isn't UTF-8, such as one that Windows saved as UTF-16, is refused with no position.
 - The SVG is never saved over one of the drawings. It does replace any other file.
@@ -40,6 +49,8 @@
 - Outlines and colors follow the current act's target, and switch when the next act begins.
 - With several acts, captions read "Act 2 of 3, trip 5 of 40", and "Act 2 of 3 done" during its
   hold. The first caption counts the modules, and the last is the headline.
+- In a stuck show, "of 3" counts the acts that were asked for. One that's stuck in the first of them
+  still has act captions, and a summary line for that act.
 - The stage fits the acts that are played, so it leaves no room for those after a stuck one.
 - A viewer that can't animate shows the end of the show.
 - A stuck act shows the attempt that went forward from its start, with no unwinding.
