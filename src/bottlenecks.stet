@@ -21,7 +21,7 @@ pub fn between(marked: Set<Cell>, within: Set<Cell>) -> Set<Cell> {
 }
 
 // The modules that can leave without splitting the rest.
-fn free_modules(robot: Set<Cell>) -> Set<Cell> { robot.difference(between(robot, robot)) }
+pub fn free_modules(robot: Set<Cell>) -> Set<Cell> { robot.difference(between(robot, robot)) }
 
 // The free modules, beginning with the farthest through the robot from the given ones. Taking them
 // in this order keeps the rest of the robot compact.

@@ -1,0 +1,33 @@
+// Takes away the modules that a drawing has too many of.
+import ./bottlenecks
+import ./grid { Cell }
+
+// The shape, with only `size` of its modules. The farthest from its center go first, but one is
+// passed over for as long as the rest would come apart without it.
+fn trimmed(drawn: Set<Cell>, size: Int) -> Set<Cell> {
+  require 1 <= size <= drawn.size
+
+  order = farthest_first(drawn)
+  var kept = copy drawn
+  while kept.size > size {
+    free = bottlenecks.free_modules(kept)
+    leaving = order.first_where(cell => free.has(cell)) else panic("every shape has a free module")
+    kept.swap_remove(leaving)
+  }
+
+  // The planner breaks ties by the order of the squares, so they stay in the order that they're
+  // read.
+  drawn.filter(cell => kept.has(cell))
+}
+
+// By distance from the mean of the squares. Ties go to the lowest, then the rightmost.
+fn farthest_first(drawn: Set<Cell>) -> List<Cell> {
+  cells = drawn.keys()
+  (total_x, total_y) = (cells.sum(cell => cell.x), cells.sum(cell => cell.y))
+  cells.sorted_by(cell => {
+    // Scaled by the number of squares, the distances are whole, so that ties are exact.
+    dx = i128(cell.x) * cells.size - total_x
+    dy = i128(cell.y) * cells.size - total_y
+    (-(dx * dx + dy * dy), -cell.y, -cell.x)
+  })
+}
