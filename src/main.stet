@@ -1,4 +1,4 @@
-// blockbot START TARGET... [-o FILE] [--seconds N] [--no-unwind] [--place] [--loop]
+// blockbot START TARGET... [-o FILE] [--seconds N] [--no-unwind] [--place] [--loop] [--trim]
 import cli
 import io
 import system
@@ -6,6 +6,7 @@ import ./drawing
 import ./report
 import ./show { Drawing }
 import ./svg
+import ./trimming
 
 // Plans and animates how a robot of square modules rebuilds itself from one shape into others.
 data Options {
@@ -16,6 +17,7 @@ data Options {
   no_unwind: Bool,    // stop where the plan gets stuck, instead of unwinding the shapes
   place: Bool,        // shift each target to a nearby place that takes few moves
   loops: Bool,        // end by going back to START, so that the film repeats with no jump
+  trim: Bool,         // take outlying modules from each drawing that has more than the smallest
 }
 
 type Targets = List<cli.File> where it.size > 0
@@ -79,7 +81,7 @@ fn check_sizes(start: Drawing, targets: [Drawing]) {
 fn run(options: Options) -> u8 {
   // There's one show, through the drawings in the order that they were given.
   claim show.make.calls.size <= 1
-  claim before show.make(start, targets, _) {
+  claim before trimming.fit(start, targets) {
     (any read_drawing(file, _) returned shape {
       identical(file, options.start) and identical(shape, start)
     })
@@ -89,6 +91,12 @@ fn run(options: Options) -> u8 {
           identical(file, options.targets[i]) and identical(shape, targets[i])
         }
       }
+  }
+
+  claim before show.make(start, targets, _) {
+    last trimming.fit returned shapes
+      and identical(start, shapes.start)
+      and identical(targets, shapes.targets[..])
   }
 
   claim before show.make(_, _, settings) {
@@ -112,7 +120,8 @@ fn run(options: Options) -> u8 {
 
   start = read_drawing(options.start, options.out)
   targets = options.targets.map(file => read_drawing(file, options.out))
-  check_sizes(start, targets)
+  if not options.trim { check_sizes(start, targets) }
+  fitted = trimming.fit(start, targets)
 
   settings = show.Settings {
     places: options.place,
@@ -120,13 +129,13 @@ fn run(options: Options) -> u8 {
     may_unwind: not options.no_unwind,
   }
 
-  played = show.make(start, targets, settings)
+  played = show.make(fitted.start, fitted.targets, settings)
   picture = svg.render(played, options.seconds.map(seconds => F64(seconds)))
   io.save_or_print(options.out?.path(), add => add(picture)) catch e {
     fail Failure.output_lost(e.unquoted())
   }
 
-  io.print_error(report.summary(played))
+  io.print_error(report.summary(played, fitted.losses))
   if played.is_complete() { 0 } else { 1 }
 }
 

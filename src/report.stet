@@ -2,6 +2,7 @@
 import ./grid { Bounds, Cell }
 import ./plan { Plan }
 import ./show { Act, Show }
+import ./trimming { Loss }
 
 // Whether the words begin by calling the show complete if it is, and stuck if it isn't.
 pub spec fn gives_verdict(words: [u8], played: Show) -> Bool {
@@ -32,14 +33,21 @@ fn act_line(number: Int, act: Act) -> Text {
   "Act {number}, {act.from} to {act.to}{shift}: {outcome}{moves}."
 }
 
-// The headline, a line for each act, and for a show that got stuck, why and where.
-pub fn summary(played: Show) -> Text {
+fn loss_line(loss: Loss) -> Text {
+  "Trimmed {loss.modules.with_noun("module", "modules")} from {loss.name}."
+}
+
+// The headline, a line for each act and each trimmed drawing, and for a show that got stuck, why
+// and where.
+pub fn summary(played: Show, losses: [Loss]) -> Text {
   claim gives_verdict(result, played)
 
   var lines = "{headline(played)}."
   if played.length > 1 or played.acts[0].shift is not none {
     for i, act in played.acts { lines.add("\n{act_line(i + 1, act)}") }
   }
+
+  for loss in losses { lines.add("\n{loss_line(loss)}") }
 
   if played.is_complete() { return lines }
   plan = played.ending()

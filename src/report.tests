@@ -5,11 +5,11 @@ import ./planner
 test "a complete plan takes one line" {
   var plan = Plan(squares("/##"), squares(".#/.#"))
   plan.add([cell(0, 1), cell(1, 0)])
-  expect summary(show_of([plan])) == "Complete: 1 move in 1 trip."
+  expect summary(show_of([plan]), losses: []) == "Complete: 1 move in 1 trip."
 }
 
 test "an unfinished plan shows what's left to do" {
-  expect summary(show_of([Plan(squares("/.###"), squares("/...#/...#/...#"))])) == """
+  expect summary(show_of([Plan(squares("/.###"), squares("/...#/...#/...#"))]), losses: []) == """
     Stuck after 0 moves in 0 trips, with 2 squares unfilled.
     The planner found no way to bring another module to a square that's safe to fill.
 
@@ -25,7 +25,7 @@ test "a stuck show totals its acts, and gives the map of the last one played" {
   var first = Plan(squares("/##"), squares(".#/.#")), second = Plan(first.target, squares("/..##"))
   first.add([cell(0, 1), cell(1, 0)])
   second.add([cell(1, 0), cell(2, 1), cell(1, 2)])
-  expect summary(show_of([first, second], unplayed: 1)) == """
+  expect summary(show_of([first, second], unplayed: 1), losses: []) == """
     Stuck after 3 moves in 2 trips, with 2 squares unfilled.
     Act 1, 0.txt to 1.txt: 1 move in 1 trip.
     Act 2, 1.txt to 2.txt: stuck after 2 moves in 1 trip.

@@ -1,6 +1,34 @@
 // Takes away the modules that a drawing has too many of.
 import ./bottlenecks
 import ./grid { Cell }
+import ./show { Drawing }
+
+// How many modules were taken from a drawing.
+pub data Loss { name: Text, modules: Int }
+
+// The shapes that stand for a show's drawings.
+pub data Fitted {
+  start: Drawing,
+  targets: List<Drawing>,
+  losses: List<Loss>,  // in the order given, and only one for a drawing that's given twice
+}
+
+// Trims each drawing to the size of the smallest.
+pub fn fit(start: Drawing, targets: [Drawing]) -> Fitted {
+  size = min(start.cells.size, targets.map(target => target.cells.size).min() else start.cells.size)
+  var losses = List<Loss>()
+  Fitted {
+    start: trim(start, size, edit losses),
+    targets: targets.map(target => trim(target, size, edit losses)),
+    losses,
+  }
+}
+
+fn trim(drawn: Drawing, size: Int, edit losses: List<Loss>) -> Drawing {
+  if drawn.cells.size == size { return drawn }
+  losses.push_unique(Loss { name: drawn.name, modules: drawn.cells.size - size })
+  Drawing { name: drawn.name, cells: trimmed(drawn.cells, size) }
+}
 
 // The shape, with only `size` of its modules. The farthest from its center go first, but one is
 // passed over for as long as the rest would come apart without it.
