@@ -1,6 +1,7 @@
 // Takes away the modules that a drawing has too many of.
 import ./bottlenecks
 import ./grid { Cell }
+import ./rules
 import ./show { Drawing }
 
 // How many modules were taken from a drawing.
@@ -36,7 +37,10 @@ fn trimmed(drawn: Set<Cell>, size: Int) -> Set<Cell> {
   require 1 <= size <= drawn.size
 
   order = farthest_first(drawn)
-  var kept = copy drawn
+
+  // If the nearest modules are one piece, the loop would end with just those, so skip its searches.
+  nearest = Set.of(order.last_items(size))
+  var kept = if rules.holds_together(nearest) { nearest } else { copy drawn }
   while kept.size > size {
     free = bottlenecks.free_modules(kept)
     leaving = order.first_where(cell => free.has(cell)) else panic("every shape has a free module")

@@ -28,6 +28,13 @@ grep -q '^Complete: ' summary
 test "$(grep -c '^Act ' summary)" = 4
 test "$(grep -c "^<use href='#module' transform" show.svg)" = 864
 
+# A drawing may have far more than a few modules too many.
+rectangle 500 500 0 > huge
+"$PROGRAM" huge square --trim --place -o trimmed.svg 2> summary
+grep -q '^Complete: ' summary
+grep -qx 'Trimmed 248,976 modules from huge\.' summary
+test "$(grep -c "^<use href='#module' transform" trimmed.svg)" = 1024
+
 # A plan that's stuck still has a picture.
 rectangle 1 1 0 > here
 rectangle 1 1 5 > there
