@@ -93,6 +93,8 @@ fn run(options: Options) -> u8 {
       }
   }
 
+  // Without --trim, there's nothing to trim.
+  claim before trimming.fit(start, targets) { options.trim or trimming.sizes_agree(start, targets) }
   claim before show.make(start, targets, _) {
     last trimming.fit returned shapes
       and identical(start, shapes.start)
@@ -109,6 +111,11 @@ fn run(options: Options) -> u8 {
   claim before svg.render(drawn, _) { last show.make returned made and identical(made, drawn) }
   claim before io.print_error(words) {
     last show.make returned made and report.gives_verdict(words, made)
+  }
+
+  claim before io.print_error(words) {
+    last trimming.fit returned shapes
+      and every loss in shapes.losses { words.contains(report.loss_line(loss)) }
   }
 
   claim if succeeds {

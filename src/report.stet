@@ -33,7 +33,7 @@ fn act_line(number: Int, act: Act) -> Text {
   "Act {number}, {act.from} to {act.to}{shift}: {outcome}{moves}."
 }
 
-fn loss_line(loss: Loss) -> Text {
+pub fn loss_line(loss: Loss) -> Text {
   "Trimmed {loss.modules.with_noun("module", "modules")} from {loss.name}."
 }
 
@@ -41,6 +41,7 @@ fn loss_line(loss: Loss) -> Text {
 // and where.
 pub fn summary(played: Show, losses: [Loss]) -> Text {
   claim gives_verdict(result, played)
+  claim every loss in losses { result.contains(loss_line(loss)) }
 
   var lines = "{headline(played)}."
   if played.length > 1 or played.acts[0].shift is not none {
