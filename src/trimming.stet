@@ -91,9 +91,6 @@ fn trimmed(drawn: Set<Cell>, size: Int) -> Set<Cell> {
 proof fn same_size(a: Set<Cell>, b: Set<Cell>) {
   require a.has_all(b), b.has_all(a)
   claim a.size == b.size
-
-  pigeonhole(a.keys(), cell => cell, b.keys())
-  pigeonhole(b.keys(), cell => cell, a.keys())
 }
 
 // By distance from the mean of the squares. Ties go to the lowest, then the rightmost.
