@@ -507,3 +507,22 @@ test "the README's trimmed show is what's printed" with scenarios {
     expect run_command(arguments) == CommandResult { stderr: readme_output(arguments) }
   })
 }
+
+test "a drawing that isn't in the show isn't replaced either" with scenarios {
+  (name, contents) = each(("tower.txt", "#\n#\n#\n"), ("./draft", "\u{feff}##. #\r\n\r\n.#\r\n"))
+  with_show(() => {
+    write_file(name, contents)
+    expect run_command("-o {name} bar.txt hook.txt")
+      == refusal("the SVG would replace the drawing {name}")
+    expect read_file(name) == contents
+  })
+}
+
+test "an older SVG is replaced, though it has a #" with scenarios {
+  with_show(() => {
+    write_file("old.svg", "<svg xmlns='http://www.w3.org/2000/svg'><rect fill='#111827'/></svg>\n")
+    expect run_command("hook.txt tower.txt -o old.svg")
+      == summarized("Complete: 3 moves in 2 trips.")
+    expect read_file("old.svg") == run_command("hook.txt tower.txt").stdout
+  })
+}
