@@ -1,7 +1,7 @@
 // These tests run the real main on a simulated machine.
 import codec
 import sha256
-import server/scenarios { CommandResult, read_file, run_command, write_file }
+import server/scenarios { CommandResult, read_file, read_file_bytes, run_command, write_file }
 import ./grid { Cell }
 import ./helpers { show_of }
 import ./planner
@@ -524,5 +524,44 @@ test "an older SVG is replaced, though it has a #" with scenarios {
     expect run_command("hook.txt tower.txt -o old.svg")
       == summarized("Complete: 3 moves in 2 trips.")
     expect read_file("old.svg") == run_command("hook.txt tower.txt").stdout
+  })
+}
+
+type Piece = module | dot | space | line_end | windows_line_end
+type Stray = letter | tab | nul | lone_return | late_mark | accent | not_utf8
+
+// How far into the file the pieces begin. Files are read in chunks of about these sizes.
+type Margin = nothing | page | many_pages
+
+fn Piece.bytes(self) -> [u8] { ["#", ".", " ", "\n", "\r\n"][Int(self)].bytes }
+
+fn Stray.bytes(self) -> List<u8> {
+  if self == :not_utf8 { return [0xff] }
+  copy ["x", "\t", "\u{0}", "\r.", ".\u{feff}", "é"][Int(self)].bytes
+}
+
+test "a file is kept if it's a drawing, and replaced if it isn't" (
+  has_mark: Bool,
+  margin: Margin,
+  before: List<Piece>,
+  stray: Stray?,
+  after: List<Piece>,
+) with scenarios {
+  var contents = concat([if has_mark { "\u{feff}" } else { "" }])
+  contents.grow_by([0, 4090, 131_066][Int(margin)], '.')
+  for piece in before { contents.extend(piece.bytes()) }
+  if stray is some(it) { contents.extend(it.bytes()) }
+  for piece in after { contents.extend(piece.bytes()) }
+
+  with_tool(() => {
+    write_file("file", contents)
+    outcome = run_command("bar hook -o file")
+    if stray is none and contents.has('#') {
+      expect outcome == refusal("the SVG would replace the drawing file")
+      expect read_file_bytes("file") == contents
+    } else {
+      expect outcome == summarized("Complete: 2 moves in 1 trip.")
+      expect read_file("file") == run_command("bar hook").stdout
+    }
   })
 }
