@@ -21,6 +21,7 @@
 8. Trimming only takes modules away, and leaves every shape in one piece, with as many as the
    smallest drawing has. From then on the trimmed shape stands for its drawing, in rule 6 too.
 9. No drawing is trimmed without `--trim`, or without the summary saying so.
+10. The film is never saved over a drawing that can be read, and a refused run changes no file.
 
 ## Other rules
 - A swing needs just the square at its corner and the square where it lands.
@@ -37,7 +38,11 @@
   they're spelled, so `a.txt` and `./a.txt` get a line each.
 - A drawing with any other character, including a tab, is refused, with its line and column.
   A file that isn't UTF-8, such as one that Windows saved as UTF-16, is refused with no position.
-- The SVG is never saved over one of the drawings. It does replace any other file.
+- An `-o` that's one of the show's drawings is refused as that drawing is read, under the name that
+  the show gives it. Any other drawing is refused after the sizes are compared, under the name that
+  `-o` gives it, and so is one that's put there during the planning.
+- A carriage return with no line feed after it is a stray character, and so is a byte-order mark that
+  isn't at the start. So `-o` replaces a file that has one.
 - The summary and the map go to standard error, so standard output holds only the SVG.
 - If the pipe that the SVG is printed to closes early, the command ends quietly with 141, not 3.
 - The same drawings and options always give the same SVG.

@@ -1,5 +1,9 @@
 // Reads the shapes that people draw as text.
+import io
 import ./grid { Cell }
+
+// Some editors begin a file with this.
+const byte_order_mark = "\u{feff}"
 
 pub type Problem = unknown_mark(Cell) | empty | in_pieces(first: Cell, apart: Cell)
 
@@ -17,9 +21,7 @@ pub fn Problem.message(self) -> Text {
 // Returns the squares that are marked #, which have to be one piece.
 pub fn parse(text: Str) -> Set<Cell> {
   var cells = Set<Cell>()
-
-  // Some editors begin a file with a byte-order mark.
-  for y, line in text.trim_prefix("\u{feff}").lines() {
+  for y, line in text.trim_prefix(byte_order_mark).lines() {
     for x, mark in line.bytes {
       match mark {
         '#' => cells.add(Cell { x, y })
@@ -34,4 +36,30 @@ pub fn parse(text: Str) -> Set<Cell> {
     [_] => cells
     [first, second, ..] => fail Problem.in_pieces(first.key_at(0), second.key_at(0))
   }
+}
+
+// Whether this is an ordinary file that can be read, and is a drawing, even one that's in pieces.
+pub fn is_at(path: Path) -> Bool {
+  (io.stat(path)?.kind == :file and is_drawn(io.reader(path))) catch _ { false }
+}
+
+// Whether the input has a #, and no character that `parse` refuses. It may be as long as a video,
+// so it's read only as far as the first such character.
+fn is_drawn(take input: io.Reader) -> Bool {
+  var has_module = false
+  if input.fill(byte_order_mark.size) > 0 and input.buffered().starts_with(byte_order_mark) {
+    input.skip(byte_order_mark.size)
+  }
+
+  while input.fill(2) > 0 {
+    match input.buffered() {
+      ['#', ..] => has_module = true
+      ['.' | ' ' | '\n', ..] | ['\r', '\n', ..] => {}
+      else => return false
+    }
+
+    input.skip(1)
+  }
+
+  has_module
 }

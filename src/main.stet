@@ -47,9 +47,18 @@ claim before io.save_or_print(out, _) {
     }
 }
 
+// Nor does it go to any other drawing, unless that couldn't be read.
+claim before io.save_or_print(out, _) {
+  if out is some(path) { last drawing.is_at(path) returned false }
+}
+
 claim never uses files except [files.read, io.save_or_print]
 
 fn read_drawing(file: cli.File, out: cli.File?) -> Drawing {
+  claim if succeeds and out is some(output) {
+    io.is_same_file(file.path(), output.path()) returned false
+  }
+
   text = io.read_text(file.path()) catch e { fail Failure.bad_input(e.unquoted()) }
   if out is some(output) {
     is_same = io.is_same_file(file.path(), output.path()) catch e {
@@ -75,6 +84,22 @@ fn check_sizes(start: Drawing, targets: [Drawing]) {
       "{other.name} has {other.cells.size.with_noun("module", "modules")}, but the start has {size}"
     }
   )
+}
+
+fn refuse_drawing(out: cli.File) {
+  if drawing.is_at(out.path()) {
+    fail Failure.bad_input("the SVG would replace the drawing {out.text()}")
+  }
+}
+
+fn save(out: cli.File?, picture: Str) {
+  // A drawing may have been put there during the planning, so this looks for itself.
+  claim before io.save_or_print(_, _) { out is none or drawing.is_at called }
+
+  if out is some(file) { refuse_drawing(file) }
+  io.save_or_print(out?.path(), add => add(picture)) catch e {
+    fail Failure.output_lost(e.unquoted())
+  }
 }
 
 // Returns 0 for a complete show, and 1 for one that got stuck.
@@ -127,7 +152,12 @@ fn run(options: Options) -> u8 {
 
   start = read_drawing(options.start, options.out)
   targets = options.targets.map(file => read_drawing(file, options.out))
+  prove if options.out?.path() is some(path) {
+    every target in options.targets { io.is_same_file(target.path(), path) returned false }
+  }
+
   if not options.trim { check_sizes(start, targets) }
+  if options.out is some(file) { refuse_drawing(file) }
   fitted = trimming.fit(start, targets)
 
   settings = show.Settings {
@@ -137,11 +167,7 @@ fn run(options: Options) -> u8 {
   }
 
   played = show.make(fitted.start, fitted.targets, settings)
-  picture = svg.render(played, options.seconds.map(seconds => F64(seconds)))
-  io.save_or_print(options.out?.path(), add => add(picture)) catch e {
-    fail Failure.output_lost(e.unquoted())
-  }
-
+  save(options.out, svg.render(played, options.seconds.map(seconds => F64(seconds))))
   io.print_error(report.summary(played, fitted.losses))
   if played.is_complete() { 0 } else { 1 }
 }

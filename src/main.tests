@@ -1,5 +1,6 @@
 // These tests run the real main on a simulated machine.
 import codec
+import file_details
 import sha256
 import server/scenarios { CommandResult, read_file, read_file_bytes, run_command, write_file }
 import ./grid { Cell }
@@ -563,5 +564,23 @@ test "a file is kept if it's a drawing, and replaced if it isn't" (
       expect outcome == summarized("Complete: 2 moves in 1 trip.")
       expect read_file("file") == run_command("bar hook").stdout
     }
+  })
+}
+
+test "a drawing that can't be read is replaced" with scenarios {
+  with_show(() => {
+    scenarios.main_host().edit_disk(disk => {
+      with Fs, Disk, FileInfo, FileControl = edit disk { file_details.chmod("tower.txt", 0o200) }
+    })
+
+    expect run_command("bar.txt hook.txt -o tower.txt").exit_code == 0
+    expect read_file("tower.txt") == run_command("bar.txt hook.txt").stdout
+  })
+}
+
+test "what's wrong with the show's drawings is said before what's wrong with -o" with scenarios {
+  with_show(() => {
+    arguments = each("bar.txt block.txt", "bar.txt hook.txt block.txt", "bar.txt missing")
+    expect run_command("{arguments} -o tower.txt") == run_command(arguments)
   })
 }

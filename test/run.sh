@@ -56,3 +56,27 @@ code=0
 "$PROGRAM" here here there -o link 2> summary || code=$?
 test "$code" = 2
 test "$(cat there)" = '.....#'
+
+# Nor one that's outside the show, however it's named.
+rectangle 2 2 0 > spare
+ln -s spare shortcut
+for option in '-o spare' -ospare --out=spare '-o shortcut' "-o ../${PWD##*/}/spare"; do
+  code=0
+  "$PROGRAM" here here $option 2> summary || code=$?
+  test "$code" = 2
+  rectangle 2 2 0 | cmp - spare
+done
+
+# A huge file is seen to be no drawing without being read whole.
+truncate -s 100G video
+timeout 20 "$PROGRAM" here here -o video 2> summary
+"$PROGRAM" here here 2> summary | cmp - video
+
+# A pipe or a device is only written to, and only once.
+mkfifo pipe
+timeout 20 cat pipe > piped &
+timeout 20 "$PROGRAM" here here -o pipe 2> summary
+wait
+cmp piped video
+"$PROGRAM" here here -o /dev/stdout 2> summary | cmp - video
+"$PROGRAM" here here -o /dev/null 2> summary
