@@ -13,6 +13,8 @@ const house: [u8] = embed "../examples/house.txt"
 const heart: [u8] = embed "../examples/heart.txt"
 const robot: [u8] = embed "../examples/robot.txt"
 const cottage: [u8] = embed "../examples/cottage.txt"
+const tree: Str = embed "../examples/tree.txt"
+const bush: Str = embed "../examples/bush.txt"
 const readme: Str = embed "../README.md"
 
 fn with_tool(scene: fn()) {
@@ -582,5 +584,17 @@ test "what's wrong with the show's drawings is said before what's wrong with -o"
   with_show(() => {
     arguments = each("bar.txt block.txt", "bar.txt hook.txt block.txt", "bar.txt missing")
     expect run_command("{arguments} -o tower.txt") == run_command(arguments)
+  })
+}
+
+// Placing the bush by the tree takes far longer than a test is given.
+test "a missing folder is reported before the planning" with scenarios {
+  with_tool(() => {
+    write_file("tree.txt", tree)
+    write_file("bush.txt", bush)
+    expect run_command("tree.txt bush.txt --place -o nodir/x.svg") == CommandResult {
+      exit_code: 3,
+      stderr: "blockbot: couldn't write the SVG: nodir/x.svg: no such file or folder\n",
+    }
   })
 }

@@ -1,0 +1,38 @@
+..............#
+.............###....##
+...............##...####
+............#..###.##
+...........##..#####..####
+..#.........#.##.##.##.#
+####.##...#.##.#####.####.#
+.#.#.#.##.############..###
+..######.####.#..#..#####
+...#..#####.####.######..#
+..##.##.#..##..############
+....#.#.########..##..#..#.#
+..######.#.#.##.##.#.####..#
+...####.#######..###.#..####..##
+....####.#.#########.#.#..#...#
+.....#.#.################..#..#
+...#######.###..#..#..#########
+....####.#.##########.#.##.##.##
+.......##.##.##.#.######.###..#
+.....##############.##.###.##
+........######..#.#.###.#.##
+......#..##.###.#.########
+..#...####.####.##.###.#
+..#.#...#.#.#####.##..#.#
+..####.#.##.####.########
+...#.#####.####.#.######
+....#..#####..####.#.#.#
+..#########.###.#.###.###
+...#.#.#.###..#.##.#..#
+.....###..#.#####.#
+.....##.####.#.#####
+......#.###.#...#..###
+......#..####...#
+......#.#.#..#.##
+.....#..#######
+...######..#..#
+........#
+........#

@@ -1,0 +1,32 @@
+..............#
+..........##.##...#...#..#
+.......####.#.#####..##..##
+........#.#####....##.##.#.##
+............###.#.##.##.####
+.........##...####.#..####..#.#
+.......#..#.###.#.#####.###.###
+......##.##.#.##..#.#..#.####..#.##.#
+.......######.#....#####.#...#.##.###
+......###.#.###....##.####.########.#####
+...#######.#.####.#####.####.##.#.#
+......#.#########.###.##.#.##...#.###
+.......#.#....#.############.###
+.......########..#.#######.###.#
+......##.#.##.######.#####.#
+.......#...#.##..#.#####.##.##.##..#
+........###...#.############.#.#.#####
+.......#.#....#########.##########.#
+......##.###.###..#.#######.##...##
+.....#.#.#..##.##.#.#.#######...##
+.....##########.#######..##..#
+......#..#.###########.########
+.......####.####.#.#####.#.##.###
+.........#.###.#..###########.#.##
+..........####.###.######.##..##.#
+...........#...#.#..#.#..##..#
+............######..###########
+.............#.#..#######.#..#
+..............###.##.#.#.....##
+..............#..######......#
+..............#...##.##
+...................##
