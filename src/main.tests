@@ -583,7 +583,8 @@ test "a drawing that can't be read is replaced" with scenarios {
 test "what's wrong with the show's drawings is said before what's wrong with -o" with scenarios {
   with_show(() => {
     arguments = each("bar.txt block.txt", "bar.txt hook.txt block.txt", "bar.txt missing")
-    expect run_command("{arguments} -o tower.txt") == run_command(arguments)
+    expect run_command("{arguments} -o {each("tower.txt", "nodir/x.svg", ".")}")
+      == run_command(arguments)
   })
 }
 
@@ -596,5 +597,46 @@ test "a missing folder is reported before the planning" with scenarios {
       exit_code: 3,
       stderr: "blockbot: couldn't write the SVG: nodir/x.svg: no such file or folder\n",
     }
+  })
+}
+
+// Each -o that names a folder or lies in a missing one, with what a save says of it.
+fn each_hopeless_output() -> (Str, Str) {
+  each(
+    ("nodir/x.svg", "nodir/x.svg: no such file or folder"),
+    ("folder/nodir/deeper/x.svg", "folder/nodir/deeper/x.svg: no such file or folder"),
+    ("nodir/../x.svg", "nodir/../x.svg: no such file or folder"),
+    ("broken/x.svg", "broken/x.svg: no such file or folder"),
+    ("bar/x.svg", "bar/x.svg: it isn't a folder"),
+    ("folder", "folder: it's a folder"),
+    ("link", "folder: it's a folder"),
+    ("folder/", "folder/: the path or the operation is invalid"),
+    ("nodir/", "nodir/: the path or the operation is invalid"),
+    (".", ".: the path or the operation is invalid"),
+  )
+}
+
+fn disk_contents() -> (Map<Text, List<u8>>, Map<Text, Bool>) {
+  scenarios.main_host().edit_disk(disk => (disk.files, disk.folders))
+}
+
+test "an -o that can't work is refused with no wait, and nothing is created" with scenarios {
+  arguments = each("bar hook", "tree.txt bush.txt --place")
+  (name, problem) = each_hopeless_output()
+  with_tool(() => {
+    write_file("tree.txt", tree)
+    write_file("bush.txt", bush)
+    write_file("folder/other", "other")
+    scenarios.main_host().edit_disk(disk => {
+      with Fs, Disk, FileInfo, FileControl = edit disk {
+        file_details.make_symlink("folder", "link")
+        file_details.make_symlink("nodir", "broken")
+      }
+    })
+
+    before = disk_contents()
+    expect run_command("{arguments} -o {name}")
+      == CommandResult { exit_code: 3, stderr: "blockbot: couldn't write the SVG: {problem}\n" }
+    expect disk_contents() == before
   })
 }
