@@ -41,6 +41,8 @@
 - An `-o` that's one of the show's drawings is refused as that drawing is read, under the name that
   the show gives it. Any other drawing is refused after the sizes are compared, under the name that
   `-o` gives it, and so is one that's put there during the planning.
+- An `-o` that names a folder, or lies in a missing one, is reported after the sizes are compared, and
+  before any trimming.
 - A carriage return with no line feed after it is a stray character, and so is a byte-order mark that
   isn't at the start. So `-o` replaces a file that has one.
 - The summary and the map go to standard error, so standard output holds only the SVG.

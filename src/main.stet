@@ -92,6 +92,25 @@ fn refuse_drawing(out: cli.File) {
   }
 }
 
+type Abandoned {}
+
+// Refuses a drawing, a folder, or a name in a folder that's missing.
+fn check_output(out: cli.File) {
+  claim io.save_or_print never returned _
+
+  refuse_drawing(out)
+
+  // A save that's begun and abandoned leaves nothing behind, and fails just as the real one would.
+  // It isn't tried on a pipe, whose reader would take that for the end.
+  {
+    if io.stat(out.path())?.kind is none | some(:folder) {
+      io.save_or_print(out.path(), _ => fail Abandoned {})
+    }
+  } catch e {
+    if e is io.Error(error) { fail Failure.output_lost(error.unquoted()) }
+  }
+}
+
 fn save(out: cli.File?, picture: Str) {
   // A drawing may have been put there during the planning, so this looks for itself.
   claim before io.save_or_print(_, _) { out is none or drawing.is_at called }
@@ -116,6 +135,11 @@ fn run(options: Options) -> u8 {
           identical(file, options.targets[i]) and identical(shape, targets[i])
         }
       }
+  }
+
+  // Nobody waits for trimming or planning before -o has been checked.
+  claim before trimming.fit(_, _) {
+    if options.out is some(file) { check_output(file) returned _ }
   }
 
   // Without --trim, there's nothing to trim.
@@ -157,7 +181,7 @@ fn run(options: Options) -> u8 {
   }
 
   if not options.trim { check_sizes(start, targets) }
-  if options.out is some(file) { refuse_drawing(file) }
+  if options.out is some(file) { check_output(file) }
   fitted = trimming.fit(start, targets)
 
   settings = show.Settings {

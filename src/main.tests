@@ -124,7 +124,7 @@ test "a kill, a power cut or a failing disk leaves the old SVG or the whole new 
     with scenarios {
   with_tool(() => {
     write_file("plan.svg", "older")
-    scenarios.check_all_or_nothing("bar hook -o plan.svg")
+    scenarios.check_all_or_nothing("bar hook -o {each("plan.svg", "new.svg")}")
   })
 }
 
