@@ -640,3 +640,15 @@ test "an -o that can't work is refused with no wait, and nothing is created" wit
     expect disk_contents() == before
   })
 }
+
+// Planning the other eight places takes far longer than a test is given.
+test "--place finds at once that a branching drawing needn't move" with scenarios {
+  with_tool(() => {
+    write_file("tree.txt", tree)
+    write_file("moved.txt", "\n\n" + tree.lines().map(line => "...{line}\n").join(""))
+    expect run_command("tree.txt moved.txt --place -o show.svg") == summarized("""
+      Complete: 0 moves in 0 trips.
+      Act 1, tree.txt to moved.txt shifted by (-3, -2): 0 moves in 0 trips.
+      """)
+  })
+}
