@@ -81,3 +81,20 @@ test "if no place is complete, the middle is taken" {
   expect not found.plan.is_complete() and found.shift == plain_middle(start, drawn)
   expect found == plain_place(start, drawn, may_unwind: false)
 }
+
+type LargeSize = Int where 500 <= it <= 1000
+
+// To plan any other place for such a shape would take longer than a test is given.
+test "a shape that's placed by itself stays put with no wait, wherever it's drawn" (
+  seed: u32,
+  size: LargeSize,
+  offset: (i16, i16),
+  may_unwind: Bool,
+) {
+  var rng = random.new(seed)
+  start = random_shape(edit rng, size, is_thin: true)
+  var drawn = moved(start, offset.0, offset.1).keys()
+  rng.shuffle(edit drawn)
+  expect place(start, Set.of(drawn), may_unwind)
+    == Place { shift: Shift { dx: -Int(offset.0), dy: -Int(offset.1) }, plan: Plan(start, start) }
+}
