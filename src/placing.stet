@@ -32,7 +32,10 @@ pub data Place { shift: Shift, plan: Plan }
 pub fn place(start: Set<Cell>, drawn: Set<Cell>, may_unwind: Bool) -> Place {
   claim result.plan.start == start and is_shifted(drawn, result.shift, result.plan.target)
 
-  best(candidates(middle(start, drawn)).map(shift => {
+  // No place can beat a middle one that needs no moves.
+  center = middle(start, drawn)
+  shifts: List<Shift> = if center.apply(drawn) == start { [center] } else { candidates(center) }
+  best(shifts.map(shift => {
     Place { shift, plan: planner.make(start, shift.apply(drawn), may_unwind) }
   }))
 }

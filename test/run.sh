@@ -35,6 +35,11 @@ grep -q '^Complete: ' summary
 grep -qx 'Trimmed 248,976 modules from huge\.' summary
 test "$(grep -c "^<use href='#module' transform" trimmed.svg)" = 1024
 
+# However large a shape is, --place soon finds that it needn't move.
+rectangle 500 500 7 > aside
+timeout 60 "$PROGRAM" huge aside --place -o still.svg 2> summary
+grep -qx 'Act 1, huge to aside shifted by (-7, 0): 0 moves in 0 trips\.' summary
+
 # A plan that's stuck still has a picture.
 rectangle 1 1 0 > here
 rectangle 1 1 5 > there
