@@ -652,3 +652,25 @@ test "--place finds at once that a branching drawing needn't move" with scenario
       """)
   })
 }
+
+test "a swing and a slide are found in a branching shape" with scenarios {
+  with_tool(() => {
+    write_file("start", "....#.##\n....#.#\n.#.#####\n###..#.####\n..#####.#\n....#.#\n......##\n")
+    write_file("end", "....#.##\n....#.#\n.#..####\n###.#.#####\n..#####.#\n....#.#\n......##\n")
+    expect run_command("start end{each("", " --no-unwind")} -o show.svg")
+      == summarized("Complete: 2 moves in 2 trips.")
+    expect run_command("start end --place --no-unwind").stderr.contains("(0, 0): 2 moves in 2 ")
+  })
+}
+
+test "each act that two moves can do takes two" with scenarios {
+  with_tool(() => {
+    write_file("left.txt", ".#\n##\n.#\n")
+    write_file("right.txt", ".#\n.##\n.#\n")
+    expect run_command("left.txt right.txt --loop -o show.svg") == summarized("""
+      Complete: 4 moves in 4 trips.
+      Act 1, left.txt to right.txt: 2 moves in 2 trips.
+      Act 2, right.txt to left.txt: 2 moves in 2 trips.
+      """)
+  })
+}
