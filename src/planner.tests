@@ -1,5 +1,6 @@
 import random
 import ./helpers { cell, double_spiral, random_shape, squares }
+import ./rules
 
 test "planning backward can finish where planning forward doesn't" {
   start = squares(".###/.###/.###/.###")
@@ -87,4 +88,52 @@ test "a stuck plan is the attempt that went forward from the start" {
   }
 
   expect not make(start, target, may_unwind: false).trips.is_empty()
+}
+
+data Step { from: Cell, to: Cell, after: Set<Cell> }
+
+// Tries every module in every direction.
+fn all_steps(shape: Set<Cell>) -> List<Step> {
+  var steps = List<Step>()
+  for from in shape {
+    still = grid.without(shape, from)
+    if not rules.holds_together(still) { continue }
+    for to in from.surroundings() {
+      if rules.can_move(still, from, to) {
+        steps.push(Step { from, to, after: still.union(Set.of([to])) })
+      }
+    }
+  }
+
+  steps
+}
+
+// Plays every move and every two moves. No plan for where they lead may be worse than they are.
+fn check_nearby_targets(start: Set<Cell>, may_unwind: Bool) {
+  var ways: List<(Set<Cell>, Int, Int)> = [(start, 0, 0)]
+  for first in all_steps(start) {
+    ways.push((first.after, 1, 1))
+    for second in all_steps(first.after) {
+      ways.push((second.after, 2, if second.from == first.to { 1 } else { 2 }))
+    }
+  }
+
+  for (target, moves, trips) in ways {
+    plan = make(start, target, may_unwind)
+    expect plan.is_complete() and (plan.move_count(), plan.trips.size) <= (moves, trips)
+  }
+}
+
+test "a pair that's at most two moves apart takes the fewest moves, and then the fewest trips" (
+  seed: u32,
+  size: RobotSize,
+  is_thin: Bool,
+  may_unwind: Bool,
+) {
+  var rng = random.new(seed)
+  check_nearby_targets(random_shape(edit rng, size, is_thin), may_unwind)
+}
+
+test "every shape of up to five modules gets to each that's near it in the fewest moves" {
+  for start in all_shapes(each(1..=5)) { check_nearby_targets(start, may_unwind: false) }
 }
