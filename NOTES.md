@@ -22,6 +22,7 @@
    smallest drawing has. From then on the trimmed shape stands for its drawing, in rule 6 too.
 9. No drawing is trimmed without `--trim`, or without the summary saying so.
 10. The film is never saved over a drawing that can be read, and a refused run changes no file.
+11. A pair that's at most two moves apart is completed in the fewest moves.
 
 ## Other rules
 - A swing needs just the square at its corner and the square where it lands.

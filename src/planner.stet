@@ -2,12 +2,14 @@
 import ./builder
 import ./grid { Cell }
 import ./plan { Plan, Trip }
+import ./shortcut
 import ./unwinder
 
 // Returns a complete plan, or else one that goes as far as building from the start does.
 pub fn make(start: Set<Cell>, target: Set<Cell>, may_unwind: Bool = true) -> Plan {
   claim result.start == start and result.target == target
 
+  if shortcut.find(start, target) is some(best) { return best }
   trips = shorter_way(start, target)
     else (if may_unwind { unwound_way(start, target) } else { none })
     else builder.build(start, target).trips
