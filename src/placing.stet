@@ -28,6 +28,12 @@ pub fn Shift.apply(self, cells: Set<Cell>) -> Set<Cell> {
 
 pub data Place { shift: Shift, plan: Plan }
 
+fn Place.new(start: Set<Cell>, drawn: Set<Cell>, shift: Shift, may_unwind: Bool) -> Place {
+  claim result.plan.start == start and is_shifted(drawn, result.shift, result.plan.target)
+
+  Place { shift, plan: planner.make(start, shift.apply(drawn), may_unwind) }
+}
+
 // Plans for the middle place and the eight around it, and returns the best.
 pub fn place(start: Set<Cell>, drawn: Set<Cell>, may_unwind: Bool) -> Place {
   claim result.plan.start == start and is_shifted(drawn, result.shift, result.plan.target)
@@ -35,9 +41,7 @@ pub fn place(start: Set<Cell>, drawn: Set<Cell>, may_unwind: Bool) -> Place {
   // No place can beat a middle one that needs no moves.
   center = middle(start, drawn)
   shifts: List<Shift> = if center.apply(drawn) == start { [center] } else { candidates(center) }
-  best(shifts.map(shift => {
-    Place { shift, plan: planner.make(start, shift.apply(drawn), may_unwind) }
-  }))
+  best(shifts.map(shift => Place(start, drawn, shift, may_unwind)))
 }
 
 // Brings the mean of the drawn squares nearest to that of the start's.

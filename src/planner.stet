@@ -9,6 +9,13 @@ import ./unwinder
 pub fn make(start: Set<Cell>, target: Set<Cell>, may_unwind: Bool = true) -> Plan {
   claim result.start == start and result.target == target
 
+  // If two moves or fewer can do it, no way has fewer moves, or as many in fewer trips.
+  claim every way: List<Trip> {
+    if shortcut.moves(way) <= 2 and shortcut.is_way(start, target, way) {
+      result.is_complete() and shortcut.is_no_worse(result.trips, way)
+    }
+  }
+
   if shortcut.find(start, target) is some(best) { return best }
   trips = shorter_way(start, target)
     else (if may_unwind { unwound_way(start, target) } else { none })
