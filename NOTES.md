@@ -23,6 +23,7 @@
 9. No drawing is trimmed without `--trim`, or without the summary saying so.
 10. The film is never saved over a drawing that can be read, and a refused run changes no file.
 11. A pair that's at most two moves apart is completed in the fewest moves.
+12. A film on a hidden slide shows nothing, at any moment.
 
 ## Other rules
 - A swing needs just the square at its corner and the square where it lands.
@@ -60,5 +61,7 @@
 - In a stuck show, "of 3" counts the acts that were asked for. One that's stuck in the first of them
   still has act captions, and a summary line for that act.
 - The stage fits the acts that are played, so it leaves no room for those after a stuck one.
+- Where a square is under 2 of the film's 960 pixels wide, the floor is one shade, with no grid.
+- A film's ids all begin with `blockbot-`, so a page that it's pasted into should use no such id.
 - A viewer that can't animate shows the end of the show.
 - A stuck act shows the attempt that went forward from its start, with no unwinding.

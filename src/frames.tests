@@ -44,7 +44,9 @@ fn Screen.new(picture: Str) -> Screen {
 
   var labels = Map<Text, Text>()
   for entry in legend.children.chunks(2) {
-    if entry[0].get("href") == "#module" { labels[entry[0].attributes["fill"]] = entry[1].words }
+    if entry[0].get("href") == "#blockbot-module" {
+      labels[entry[0].attributes["fill"]] = entry[1].words
+    }
   }
 
   Screen { stage, floor: stage.children[0], header, labels }
@@ -66,17 +68,20 @@ fn Screen.frame(self, moment: F64?) -> Frame {
       expect @has_on_floor(thing.position(moment))
       place = nearest_spot(thing.position(moment))
       match thing.attributes["href"][..] {
-        "#module" => {
+        "#blockbot-module" => {
           expect not frame.modules.has(place)
           frame.modules[place] = @labels[thing.get("fill", moment) else ""]
         }
-        "#goal" => {
+        "#blockbot-goal" => {
           expect frame.modules.is_empty()  // It would hide a module that was drawn before it.
           frame.goals.add(place)
         }
-        "#unfilled" => frame.crosses.add(place)
-        "#landing" => frame.landings.push(place)
-        else => panic("an unknown thing is on the stage")
+        "#blockbot-unfilled" => frame.crosses.add(place)
+        "#blockbot-landing" => frame.landings.push(place)
+        else => {
+          expect thing.attributes["href"] == "#blockbot-row-{@floor.attributes["width"]}"
+          expect frame.goals.is_empty() and frame.modules.is_empty()  // The floor is behind them.
+        }
       }
     } else {
       expect thing == @floor

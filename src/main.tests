@@ -351,22 +351,22 @@ test "the README's show is what's printed, and it ends where it began" with scen
     expect run_command(arguments) == CommandResult { stderr: readme_output(arguments) }
     page = viewer.read(read_file("out/show.svg") else panic("nothing was saved"))
     stage = page.children.filter(it => it.name == "g")[0]
-    modules = stage.children.filter(it => it.get("href") == "#module")
+    modules = stage.children.filter(it => it.get("href") == "#blockbot-module")
     expect modules.size == 74
       and modules.map(it => it.get("transform", 0.0) else "").sorted()
         == modules.map(it => it.get("transform") else "").sorted()
   })
 }
 
-// These are the SHA-256 sums of what was printed before there were shows.
+// These are the SHA-256 sums of two films. Change them only after comparing the films in a browser.
 test "two drawings alone give the same SVG as ever" with scenarios {
   (start, target, options, sum) = each(
-    (heart, robot, "", "cb1bf4a1e0ff19d573ac4d5c0c8d4c18d7b3ff1b56303608d3a443d2c41f25db"),
+    (heart, robot, "", "0b4606a9a43abe884b0e84db55da981ecfddcf0b071cef3e021eb33a6c166753"),
     (
       house,
       spiral,
       " --no-unwind",
-      "c997b91c2f5f32dea2a26bf26405cd3f80867a0b61440482f47a52a1b3430fbb",
+      "338b98ad2fe6fb23ae0fcb74dd5a744057fb58147b7189843aa4b9caccb84423",
     ),
   )
 

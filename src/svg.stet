@@ -3,6 +3,9 @@
 // Each element's plain attributes show the end of the film, so a viewer that can't animate still
 // shows how it turned out.
 //
+// A film may be pasted into a page, where styles and ids are shared. So it has no style sheet, and
+// each of its ids begins with "blockbot-" and means the same in every film.
+//
 // This builds Text because Html doesn't allow data in an animation's values. Only numbers and this
 // program's own words go in, so nothing needs escaping.
 import ./grid { Bounds, Cell }
@@ -19,6 +22,7 @@ const footer_height = 64
 const legend_spacing = 148
 const max_stage_height = 520.0
 const max_square_size = 64.0
+const min_tile_size = 2.0
 
 // How long the first shape is held, each one between two acts, and the last.
 const opening_seconds = 1.0
@@ -31,6 +35,7 @@ const max_default_seconds_per_act = 60.0
 
 const moving_color = "#ffffff"
 const text_color = "#cbd5e1"
+const floor_color = "#1a2335"
 
 table Status | color: Str | label: Str {
   waiting    | "#f6ae3d"  | "out of place"
@@ -119,13 +124,14 @@ fn Film.switch(self, attribute: Str, first: Text, keys: [Key]) -> Text {
 }
 
 // Shows the content between two cues. Without one, it shows from the beginning or until the end.
+// It uses `display`, since a thing whose `visibility` is on shows even in a slide that's hidden.
 fn Film.show(self, content: Str, from: Cue? = none, until: Cue? = none) -> Text {
   var keys = List<Key>()
-  if from is some(cue) { keys.push(Key { cue, value: "visible" }) }
-  if until is some(cue) { keys.push(Key { cue, value: "hidden" }) }
-  at_start = if from is none { "visible" } else { "hidden" }
-  at_end = if until is none { "visible" } else { "hidden" }
-  "<g visibility='{at_end}'>{@switch("visibility", at_start, keys)}{content}</g>"
+  if from is some(cue) { keys.push(Key { cue, value: "inline" }) }
+  if until is some(cue) { keys.push(Key { cue, value: "none" }) }
+  at_start = if from is none { "inline" } else { "none" }
+  at_end = if until is none { "inline" } else { "none" }
+  "<g display='{at_end}'>{@switch("display", at_start, keys)}{content}</g>"
 }
 
 // Where the grid is on the page.
@@ -148,6 +154,32 @@ fn Stage.new(played: Show, scenes: [Scene]) -> Stage {
 
 fn Stage.height(self) -> F64 { @square_size * F64(@bounds.height()) }
 
+// A tile for each square. A pattern would be shorter, but a browser may take a film's pattern from
+// another film, and paint nothing if that one is hidden.
+fn Stage.floor(self) -> Text {
+  width = @bounds.width()
+  area = "x='{F64(@bounds.left) - 0.5}' y='{F64(@bounds.top) - 0.5}' "
+    + "width='{width}' height='{@bounds.height()}'"
+
+  // Tiles that are too small to tell apart blend into one shade, and there could be millions.
+  if @square_size < min_tile_size { return "<rect {area} fill='{floor_color}' opacity='0.88'/>" }
+
+  var parts: List<Text> = [
+    "<rect {area} fill='none'/>",
+    "<defs><path id='blockbot-row-{width}' d='M-0.39,-0.47{tile.repeat(width)}' fill='{floor_color}'/></defs>",
+  ]
+
+  for y in @bounds.top..=@bounds.bottom {
+    parts.push(stamp("row-{width}", Cell { x: @bounds.left, y }))
+  }
+
+  parts.join("\n")
+}
+
+// A square of side 0.94 with round corners, and then the step to the next one.
+const tile = "h.78a.08,.08 0 0 1 .08,.08v.78a.08,.08 0 0 1 -.08,.08"
+  + "h-.78a.08,.08 0 0 1 -.08,-.08v-.78a.08,.08 0 0 1 .08,-.08zm1,0"
+
 // Places content whose unit is one square, with each square centered on its coordinates.
 fn Stage.frame(self, content: Str) -> Text {
   left = (F64(page_width) - @square_size * F64(@bounds.width())) / 2.0
@@ -155,7 +187,7 @@ fn Stage.frame(self, content: Str) -> Text {
   y = F64(@bounds.top) - 0.5
   """
     <g transform='translate({left.to_fixed(2)} {header_height}) scale({@square_size}) translate({-x} {-y})'>
-    <rect x='{x}' y='{y}' width='{@bounds.width()}' height='{@bounds.height()}' fill='url(#floor)'/>
+    {@floor()}
     {content}
     </g>
     """
@@ -217,17 +249,20 @@ fn module(played: Show, film: Film, track: Track) -> Text {
     film.switch("fill", resting_status(played.acts[0].plan, track.home).color, colors)
   }
 
-  "<use href='#module' transform='translate({point(track.end)})' fill='{color}'>{glide}{recolor}</use>"
+  "<use href='#blockbot-module' transform='translate({point(track.end)})' fill='{color}'>{glide}{recolor}</use>"
 }
+
+const trail_look = "fill='none' stroke='#ffffff' stroke-opacity='0.55' stroke-width='0.14' "
+  + "stroke-linecap='round' stroke-dasharray='0 0.333'"
 
 // The way that a module is about to go, and where it will land.
 fn trail(film: Film, act: Int, leg: Leg) -> Text {
   points = leg.waypoints.map(waypoint => point(waypoint.cell)).join(" ")
-  content = "<polyline class='trail' points='{points}'/>{stamp("landing", leg.last().cell)}"
+  content = "<polyline points='{points}' {trail_look}/>{stamp("landing", leg.last().cell)}"
   film.show(content, Cue { act, tick: leg.first().tick }, Cue { act, tick: leg.last().tick })
 }
 
-fn stamp(id: Str, cell: Cell) -> Text { "<use href='#{id}' x='{cell.x}' y='{cell.y}'/>" }
+fn stamp(id: Str, cell: Cell) -> Text { "<use href='#blockbot-{id}' x='{cell.x}' y='{cell.y}'/>" }
 
 // An act's target, which stays until the next act begins.
 fn outline(film: Film, act: Int, target: Set<Cell>) -> Text {
@@ -283,7 +318,9 @@ fn captions(played: Show, film: Film, scenes: [Scene]) -> Text {
   parts.join("\n")
 }
 
-fn caption(words: Str, color: Str) -> Text { "<text class='caption' fill='{color}'>{words}</text>" }
+fn caption(words: Str, color: Str) -> Text {
+  "<text font-size='26' text-anchor='middle' dominant-baseline='central' fill='{color}'>{words}</text>"
+}
 
 // A key to the colors, centered on the origin.
 fn legend(played: Show) -> Text {
@@ -302,7 +339,7 @@ fn legend(played: Show) -> Text {
   var parts = List<Text>()
   for i, (id, color, label) in entries {
     x = legend_spacing * i - legend_spacing * entries.size / 2 + margin
-    parts.push("<use href='#{id}' fill='{color}' transform='translate({x} 0) scale(20)'/>")
+    parts.push("<use href='#blockbot-{id}' fill='{color}' transform='translate({x} 0) scale(20)'/>")
     parts.push("<text x='{x + 18}' y='5' font-size='16' fill='{text_color}'>{label}</text>")
   }
 
@@ -333,18 +370,11 @@ pub fn render(played: Show, seconds: F64?) -> Text {
 }
 
 const definitions = """
-  <style>
-  .caption \{ font-size: 26px; text-anchor: middle; dominant-baseline: central }
-  .trail \{ fill: none; stroke: #ffffff; stroke-opacity: 0.55; stroke-width: 0.14px; stroke-linecap: round; stroke-dasharray: 0 0.333 }
-  </style>
   <defs>
-  <pattern id='floor' x='-0.5' y='-0.5' width='1' height='1' patternUnits='userSpaceOnUse'>
-  <rect x='0.03' y='0.03' width='0.94' height='0.94' rx='0.08' fill='#1a2335'/>
-  </pattern>
-  <rect id='goal' x='-0.38' y='-0.38' width='0.76' height='0.76' rx='0.1' fill='#183d46' stroke='#2a8c82' stroke-width='0.05'/>
-  <rect id='landing' x='-0.4' y='-0.4' width='0.8' height='0.8' rx='0.1' fill='none' stroke='#ffffff' stroke-width='0.07'/>
-  <path id='unfilled' d='M-0.25,-0.25l0.5,0.5m0,-0.5l-0.5,0.5' stroke='{Status.stranded.color}' stroke-width='0.12' stroke-linecap='round'/>
-  <g id='module'>
+  <rect id='blockbot-goal' x='-0.38' y='-0.38' width='0.76' height='0.76' rx='0.1' fill='#183d46' stroke='#2a8c82' stroke-width='0.05'/>
+  <rect id='blockbot-landing' x='-0.4' y='-0.4' width='0.8' height='0.8' rx='0.1' fill='none' stroke='#ffffff' stroke-width='0.07'/>
+  <path id='blockbot-unfilled' d='M-0.25,-0.25l0.5,0.5m0,-0.5l-0.5,0.5' stroke='{Status.stranded.color}' stroke-width='0.12' stroke-linecap='round'/>
+  <g id='blockbot-module'>
   <rect x='-0.485' y='-0.485' width='0.97' height='0.97' rx='0.14'/>
   <rect x='-0.3' y='-0.3' width='0.6' height='0.6' rx='0.1' fill='#000000' opacity='0.16'/>
   <circle r='0.09' fill='#ffffff' opacity='0.75'/>

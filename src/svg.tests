@@ -29,7 +29,7 @@ fn read_point(text: Str) -> Cell {
 fn read_motion(picture: Str) -> Motion {
   var motion = Motion {}
   for module, line in picture.lines()
-      .filter(it => it.starts_with("<use href='#module' transform")) {
+      .filter(it => it.starts_with("<use href='#blockbot-module' transform")) {
     still = read_point(between(line, "translate(", ")"))
     motion.stills.push(still)
     if not line.contains("<animateTransform") {
@@ -147,27 +147,29 @@ test "the title and the last caption give the outcome, in its color" {
 
 test "each trip has a trail and a caption" {
   picture = picture_of(planner.make(squares("###"), squares("#/#/#")))
-  expect picture.count("class='trail'") == 2
+  expect picture.count("<polyline ") == 2
   expect picture.contains(">Trip 1 of 2<") and picture.contains(">Trip 2 of 2<")
-  expect not picture.contains("href='#unfilled'") and not picture.contains("stranded")
+  expect not picture.contains("href='#blockbot-unfilled'") and not picture.contains("stranded")
 }
 
 test "a stuck plan ends with its stranded modules and unfilled squares marked" {
   picture = picture_of(Plan(squares("##"), squares(".##")))
   expect picture.contains("translate(0,0)' fill='{Status.stranded.color}'")
   expect picture.contains("translate(1,0)' fill='{Status.placed.color}'")
-  expect picture.count("<use href='#unfilled' x=") == 1
-  expect picture.contains("<use href='#unfilled' x='2' y='0'/>")
+  expect picture.count("<use href='#blockbot-unfilled' x=") == 1
+  expect picture.contains("<use href='#blockbot-unfilled' x='2' y='0'/>")
 }
 
 test "a module fits in its square, and all that's used is defined" {
   picture = picture_of(Plan(squares("##"), squares(".##")))
-  shapes = viewer.read(picture).children.filter(it => it.name == "defs")[0].children
+  page = viewer.read(picture)
+  groups = page.children + page.children.flat_map(it => it.children)
+  shapes = groups.filter(it => it.name == "defs").flat_map(it => it.children)
   for reference in picture.split_text("href='#").list()[1..] {
     expect shapes.count(shape => shape.get("id") == reference.cut('\'').0) == 1
   }
 
-  body = shapes.filter(shape => shape.get("id") == "module")[0].children[0]
+  body = shapes.filter(shape => shape.get("id") == "blockbot-module")[0].children[0]
   for (edge, length) in [("x", "width"), ("y", "height")] {
     expect 0.9 <= body.number(length) <= 1.0 and body.number(edge) == -body.number(length) / 2.0
   }
@@ -187,6 +189,21 @@ test "the whole floor is on the page, between the caption and the legend" {
   // The caption's letters are 26 pixels high, and the legend's squares are 20.
   expect 13.0 <= header.placement().y <= top_left.y - 13.0
   expect bottom_right.y + 10.0 <= key.placement().y <= page_end.y - 10.0
+}
+
+test "the floor has a tile on each square, unless they'd be too small to see" {
+  (width, height, is_tiled) = each((1, 1, true), (5, 3, true), (448, 2, true), (449, 2, false))
+  shape = squares("//" + "...{"#".repeat(width)}/".repeat(height))
+  stage = viewer.read(picture_of(Plan(shape, shape))).children.filter(it => it.name == "g")[0]
+  rows = stage.children.filter(it => it.get("href") == "#blockbot-row-{width}")
+  expect stage.children[0].attributes["fill"] == if is_tiled { "none" } else { floor_color }
+  if is_tiled {
+    expect rows.map(row => row.position())
+      == List.filled_by(height, i => Point { x: 3.0, y: F64(2 + i) })
+    expect stage.children[1].children[0].attributes["d"].count("z") == width
+  } else {
+    expect rows.is_empty()
+  }
 }
 
 fn default_seconds(shapes: [Str]) -> F64 {

@@ -146,7 +146,7 @@ pub fn Element.position(self, moment: F64? = none) -> Point {
 // Visits the visible things in a group, from back to front.
 pub fn Element.each_shown(self, moment: F64?, visit: fn(Element)) {
   for child in @children {
-    if child.get("visibility", moment) == "hidden" { continue }
+    if child.name == "defs" or child.get("display", moment) == "none" { continue }
     if child.name != "g" {
       visit(child)
     } else {
@@ -158,7 +158,7 @@ pub fn Element.each_shown(self, moment: F64?, visit: fn(Element)) {
 
 const sample = "<g><use transform='translate(9,9)'><animateTransform attributeName='transform' "
   + "type='translate' values='0,0;4,0;4,2' keyTimes='0;0.5;1' dur='4s' repeatCount='1'/></use>"
-  + "<g><animate attributeName='visibility' calcMode='discrete' values='hidden;visible' "
+  + "<g><animate attributeName='display' calcMode='discrete' values='none;inline' "
   + "keyTimes='0;0.5' dur='4s' repeatCount='indefinite'/><text x='1'>hello</text></g></g>"
 
 fn sample_at(moment: F64?) -> List<Text> {

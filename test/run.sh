@@ -14,7 +14,7 @@ rectangle 32 32 0 > square
 rectangle 128 8 30 > bar
 "$PROGRAM" square bar -o plan.svg 2> summary
 grep -q '^Complete: ' summary
-test "$(grep -c "^<use href='#module' transform" plan.svg)" = 1024
+test "$(grep -c "^<use href='#blockbot-module' transform" plan.svg)" = 1024
 test "$(tail -n 1 plan.svg)" = '</svg>'
 
 # The same drawings always give the same picture.
@@ -26,14 +26,14 @@ rectangle 24 36 0 > tall
 "$PROGRAM" wide tall tall wide --place --loop -o show.svg 2> summary
 grep -q '^Complete: ' summary
 test "$(grep -c '^Act ' summary)" = 4
-test "$(grep -c "^<use href='#module' transform" show.svg)" = 864
+test "$(grep -c "^<use href='#blockbot-module' transform" show.svg)" = 864
 
 # A drawing may have far more than a few modules too many.
 rectangle 500 500 0 > huge
 "$PROGRAM" huge square --trim --place -o trimmed.svg 2> summary
 grep -q '^Complete: ' summary
 grep -qx 'Trimmed 248,976 modules from huge\.' summary
-test "$(grep -c "^<use href='#module' transform" trimmed.svg)" = 1024
+test "$(grep -c "^<use href='#blockbot-module' transform" trimmed.svg)" = 1024
 
 # However large a shape is, --place soon finds that it needn't move.
 rectangle 500 500 7 > aside
