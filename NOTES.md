@@ -1,11 +1,10 @@
 # Notes
 
 ## Open questions
-- **What should `--trim` do where the farthest modules hold a shape together?** The farthest
-  module of a U is a corner, and taking it leaves two pieces, which rules 1 and 7 forbid. So a
-  module is passed over for as long as the rest can't spare it, and the next farthest goes. Wherever
-  the ticket's order leaves one piece, this leaves the same one. Refusing the drawing would keep the
-  rules too, but would hand the chore back to the student.
+- **Should an `-o` that's one of the show's own drawings be refused like any other drawing?** That
+  check is older, and counts as one of the checks on the drawings, which come first. So it's made as
+  the drawing is read, and uses the show's name for it: `bar hook -o ./hook` says `hook`, and not
+  `./hook`. Either way the file is untouched, and the exit code is 2.
 
 ## Rules that must always hold
 1. The modules that stay still are one piece during every move. Touching at a corner doesn't count.
@@ -35,14 +34,15 @@
 - Every drawing is read before any sizes are compared, and both come before any planning. Without
   `--trim`, and with three or more drawings, the first whose size differs from the start's is named.
 - A drawing that's in pieces is refused even if trimming would have left just one of them.
+- `--trim` passes over a module for as long as it holds the rest together, and the summary doesn't
+  mention that.
 - A trimmed drawing is planned just as if those modules had been erased from its file.
 - The summary names a trimmed drawing even if the show is stuck before it. Names are compared as
   they're spelled, so `a.txt` and `./a.txt` get a line each.
 - A drawing with any other character, including a tab, is refused, with its line and column.
   A file that isn't UTF-8, such as one that Windows saved as UTF-16, is refused with no position.
-- An `-o` that's one of the show's drawings is refused as that drawing is read, under the name that
-  the show gives it. Any other drawing is refused after the sizes are compared, under the name that
-  `-o` gives it, and so is one that's put there during the planning.
+- An `-o` that's a drawing outside the show is refused after the sizes are compared, under the name
+  that `-o` gives it. So is a drawing that's put there during the planning.
 - An `-o` that names a folder, or lies in a missing one, is reported after the sizes are compared, and
   before any trimming.
 - A carriage return with no line feed after it is a stray character, and so is a byte-order mark that
