@@ -129,31 +129,22 @@ proof fn none_is_missed(
   require moves(way) <= 2 and is_way(start, target, way)
   claim any listed in ways { is_way(start, target, listed) and is_no_worse(listed, way) }
 
-  prove moves(way) >= way.size
-
   if start == target {
     prove is_candidate(emptied, filled, []) and is_way(start, target, [])
-    prove ways.has([])
   } else {
     match way {
-      [trip] => {
-        prove way == [trip]
-        one_trip_fits(start, target, emptied, filled, trip)
-        prove ways.has([trip])
-      }
+      [trip] => one_trip_fits(start, target, emptied, filled, trip)
       [first, second] if first[1] == second[0] => {
         // One module makes both moves, and could make them in one trip.
         prove first.size == 2 and second.size == 2
         joined: Trip = [first[0], first[1], second[1]]
         trips_join(start, target, first, second, joined)
+
+        // So it's found as that one trip.
         one_trip_fits(start, target, emptied, filled, joined)
         prove ways.has([joined]) and is_no_worse([joined], way)
       }
-      [first, second] => {
-        prove way == [first, second]
-        two_trips_fit(start, target, emptied, filled, first, second)
-        prove ways.has([first, second])
-      }
+      [first, second] => two_trips_fit(start, target, emptied, filled, first, second)
       else => {}
     }
   }
@@ -230,9 +221,4 @@ proof fn lists_both(cells: [Cell], a: Cell, b: Cell) {
   }
 
   claim if a == b { cells == [a] } else { is_pair(cells, a, b) }
-
-  prove cells.has(a) and cells.has(b)
-  prove every i in 0..cells.size { cells[i] == a or cells[i] == b }
-  prove if cells.size >= 2 { cells[0] != cells[1] }
-  prove if cells.size >= 3 { cells[0] != cells[2] and cells[1] != cells[2] }
 }
