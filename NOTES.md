@@ -1,10 +1,7 @@
 # Notes
 
 ## Open questions
-- **Should an `-o` that's one of the show's own drawings be refused like any other drawing?** That
-  check is older, and counts as one of the checks on the drawings, which come first. So it's made as
-  the drawing is read, and uses the show's name for it: `bar hook -o ./hook` says `hook`, and not
-  `./hook`. Either way the file is untouched, and the exit code is 2.
+None.
 
 ## Rules that must always hold
 1. The modules that stay still are one piece during every move. Touching at a corner doesn't count.
@@ -41,6 +38,8 @@
   they're spelled, so `a.txt` and `./a.txt` get a line each.
 - A drawing with any other character, including a tab, is refused, with its line and column.
   A file that isn't UTF-8, such as one that Windows saved as UTF-16, is refused with no position.
+- An `-o` that's one of the show's own drawings is refused as that drawing is read, under the show's
+  name for it. So `bar hook -o ./hook` says `hook`.
 - An `-o` that's a drawing outside the show is refused after the sizes are compared, under the name
   that `-o` gives it. So is a drawing that's put there during the planning.
 - An `-o` that names a folder, or lies in a missing one, is reported after the sizes are compared, and

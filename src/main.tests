@@ -306,6 +306,14 @@ test "the SVG replaces none of a show's drawings" with scenarios {
   })
 }
 
+test "an -o that's one of the show's drawings is refused as it's read, under the show's name"
+    with scenarios {
+  with_show(() => {
+    expect run_command("bar.txt hook.txt{each("", " missing", " block.txt")} -o ./hook.txt")
+      == refusal("the SVG would replace the drawing hook.txt")
+  })
+}
+
 test "--place gives even one act a line, but leaves its captions plain" with scenarios {
   with_show(() => {
     expect run_command("flat.txt up.txt --place -o show.svg") == summarized("""
