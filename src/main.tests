@@ -539,40 +539,74 @@ test "an older SVG is replaced, though it has a #" with scenarios {
 }
 
 type Piece = module | dot | space | line_end | windows_line_end
-type Stray = letter | tab | nul | lone_return | late_mark | accent | not_utf8
+type Stray = letter | tab | nul | lone_return | late_mark | accent | not_utf8 | part_of_mark
 
 // How far into the file the pieces begin. Files are read in chunks of about these sizes.
 type Margin = nothing | page | many_pages
 
+// How many byte-order marks come first. The longer runs have one that's split between two chunks.
+table Marks  | count: Int {
+  zero       | 0
+  one        | 1
+  two        | 2
+  three      | 3
+  page       | 1366
+  many_pages | 50_000
+}
+
+fn Marks.bytes(self) -> List<u8> { "\u{feff}".repeat(@count).into_bytes() }
+
 fn Piece.bytes(self) -> [u8] { ["#", ".", " ", "\n", "\r\n"][Int(self)].bytes }
 
 fn Stray.bytes(self) -> List<u8> {
-  if self == :not_utf8 { return [0xff] }
-  copy ["x", "\t", "\u{0}", "\r.", ".\u{feff}", "é"][Int(self)].bytes
+  match self {
+    :not_utf8 => [0xff]
+    :part_of_mark => [0xef, 0xbb]
+    else => copy ["x", "\t", "\u{0}", "\r.", ".\u{feff}", "é"][Int(self)].bytes
+  }
+}
+
+// A file's contents, which have at most one flaw.
+type Sketch { before: List<Piece>, stray: Stray?, after: List<Piece> }
+
+fn Sketch.bytes(self) -> List<u8> {
+  var contents = List<u8>()
+  for piece in @before { contents.extend(piece.bytes()) }
+  if @stray is some(it) { contents.extend(it.bytes()) }
+  for piece in @after { contents.extend(piece.bytes()) }
+  contents
 }
 
 test "a file is kept if it's a drawing, and replaced if it isn't" (
-  has_mark: Bool,
+  marks: Marks,
   margin: Margin,
-  before: List<Piece>,
-  stray: Stray?,
-  after: List<Piece>,
+  sketch: Sketch,
 ) with scenarios {
-  var contents = concat([if has_mark { "\u{feff}" } else { "" }])
+  var contents = marks.bytes()
   contents.grow_by([0, 4090, 131_066][Int(margin)], '.')
-  for piece in before { contents.extend(piece.bytes()) }
-  if stray is some(it) { contents.extend(it.bytes()) }
-  for piece in after { contents.extend(piece.bytes()) }
+  contents.extend(sketch.bytes())
 
   with_tool(() => {
     write_file("file", contents)
     outcome = run_command("bar hook -o file")
-    if stray is none and contents.has('#') {
+    if sketch.stray is none and contents.has('#') {
       expect outcome == refusal("the SVG would replace the drawing file")
       expect read_file_bytes("file") == contents
     } else {
       expect outcome == summarized("Complete: 2 moves in 1 trip.")
       expect read_file("file") == run_command("bar hook").stdout
+    }
+  })
+}
+
+test "byte-order marks at the start of a file change no answer" (marks: Marks, sketch: Sketch)
+    with scenarios {
+  with_tool(() => {
+    for arguments in ["file bar --trim", "hook file", "bar file -o file", "bar hook -o file"] {
+      write_file("file", sketch.bytes())
+      plain = run_command(arguments)
+      write_file("file", marks.bytes() + sketch.bytes())
+      expect run_command(arguments) == plain
     }
   })
 }
