@@ -17,9 +17,11 @@ None.
 8. Trimming only takes modules away, and leaves every shape in one piece, with as many as the
    smallest drawing has. From then on the trimmed shape stands for its drawing, in rule 6 too.
 9. No drawing is trimmed without `--trim`, or without the summary saying so.
-10. The film is never saved over a drawing that can be read, and a refused run changes no file.
+10. An ordinary file that the command would accept as a drawing, or refuse only for being in pieces,
+    is never replaced by the film. A refused run changes no file.
 11. A pair that's at most two moves apart is completed in the fewest moves.
 12. A film on a hidden slide shows nothing, at any moment.
+13. Byte-order marks at the start of a file change no answer.
 
 ## Other rules
 - A swing needs just the square at its corner and the square where it lands.
@@ -44,8 +46,8 @@ None.
   that `-o` gives it. So is a drawing that's put there during the planning.
 - An `-o` that names a folder, or lies in a missing one, is reported after the sizes are compared, and
   before any trimming.
-- A carriage return with no line feed after it is a stray character, and so is a byte-order mark that
-  isn't at the start. So `-o` replaces a file that has one.
+- A carriage return with no line feed after it is a stray character, so `-o` replaces a file that
+  has one.
 - The summary and the map go to standard error, so standard output holds only the SVG.
 - If the pipe that the SVG is printed to closes early, the command ends quietly with 141, not 3.
 - The same drawings and options always give the same SVG.

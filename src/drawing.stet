@@ -2,7 +2,7 @@
 import io
 import ./grid { Cell }
 
-// Some editors begin a file with this.
+// Some editors and scripts put this at the start of a file, even if it's there already.
 const byte_order_mark = "\u{feff}"
 
 pub type Problem = unknown_mark(Cell) | empty | in_pieces(first: Cell, apart: Cell)
@@ -18,10 +18,16 @@ pub fn Problem.message(self) -> Text {
   }
 }
 
+fn without_leading_marks(text: Str) -> Str {
+  var rest = text
+  while rest.strip_prefix(byte_order_mark) is some(after) { rest = after }
+  rest
+}
+
 // Returns the squares that are marked #, which have to be one piece.
 pub fn parse(text: Str) -> Set<Cell> {
   var cells = Set<Cell>()
-  for y, line in text.trim_prefix(byte_order_mark).lines() {
+  for y, line in without_leading_marks(text).lines() {
     for x, mark in line.bytes {
       match mark {
         '#' => cells.add(Cell { x, y })
@@ -47,7 +53,7 @@ pub fn is_at(path: Path) -> Bool {
 // so it's read only as far as the first such character.
 fn is_drawn(take input: io.Reader) -> Bool {
   var has_module = false
-  if input.fill(byte_order_mark.size) > 0 and input.buffered().starts_with(byte_order_mark) {
+  while input.fill(byte_order_mark.size) > 0 and input.buffered().starts_with(byte_order_mark) {
     input.skip(byte_order_mark.size)
   }
 

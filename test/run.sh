@@ -77,6 +77,17 @@ truncate -s 100G video
 timeout 20 "$PROGRAM" here here -o video 2> summary
 "$PROGRAM" here here 2> summary | cmp - video
 
+# Ten million byte-order marks are ignored too, and don't hold up a file that's no drawing.
+yes "$(printf '\357\273\277')" | head -n 10000000 | tr -d '\n' > marked
+cat here >> marked
+timeout 20 "$PROGRAM" here marked 2> summary | cmp - video
+code=0
+timeout 20 "$PROGRAM" here here -o marked 2> summary || code=$?
+test "$code" = 2
+truncate -s 100G marked
+timeout 20 "$PROGRAM" here here -o marked 2> summary
+cmp marked video
+
 # A pipe or a device is only written to, and only once.
 mkfifo pipe
 timeout 20 cat pipe > piped &
