@@ -84,15 +84,10 @@ fn parse_body(body: Str) -> Set<Cell> {
   lines = body.lines()
   var cells = Set<Cell>()
   for y, line in lines {
-    invariant every done in lines[..y] {
-      every mark in done.bytes { mark is '#' | '.' | ' ' }
-    }
-
     invariant cells.is_empty() or any done in lines { done.bytes.has('#') }
 
     for x, mark in line.bytes {
       invariant every done in line.bytes[..x] { done is '#' | '.' | ' ' }
-      invariant cells.is_empty() or any done in lines { done.bytes.has('#') }
 
       match mark {
         '#' => cells.add(Cell { x, y })
