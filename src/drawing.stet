@@ -43,6 +43,7 @@ spec fn is_drawing(contents: [u8]) -> Bool {
   after_marks(contents).has('#') and has_no_stray(after_marks(contents))
 }
 
+// What `parse_body` finds in the lines is true of the whole text, line ends and all.
 proof fn read_by_lines(body: [u8]) {
   decreases body.size
   require every line in body.line_list() {
