@@ -2,7 +2,7 @@
 // show. They know a color only by its label in the legend, as the audience does.
 import random
 import ./grid { Cell }
-import ./helpers { double_spiral, drawings, random_shape, show_of, squares }
+import ./helpers { double_spiral, random_shape, show_of, show_through, squares }
 import ./plan { Plan }
 import ./planner
 import ./report
@@ -260,12 +260,12 @@ test "the holds are as long at any speed" {
 }
 
 test "the stage reaches a place that's left of and above the first square" {
-  drawn = drawings([squares("#####"), squares("#/#/#/#/#"), squares("/...####/...#")])
-  played = show.make(drawn[0], drawn[1..], show.Settings { places: true, loops: true })
+  (bar, tower, hook) = (squares("#####"), squares("#/#/#/#/#"), squares("/...####/...#"))
+  played = show_through([bar, tower, hook], show.Settings { places: true, loops: true })
   expect played.acts[0].plan.target.any(cell => cell.y < 0)
   check_show(played)
 
-  sideways = show.make(drawn[1], [drawn[0]], show.Settings { places: true })
+  sideways = show_through([tower, bar], show.Settings { places: true })
   expect sideways.ending().target.any(cell => cell.x < 0)
   check_show(sideways)
 }

@@ -2,7 +2,10 @@
 import random
 import ./grid { Cell }
 import ./plan { Plan }
-import ./show { Act, Drawing, Show }
+import ./show { Act, Drawing, Settings, Show }
+
+// The name and the contents of each file in examples/.
+pub const examples = embed "../examples/"
 
 pub fn cell(x: Int, y: Int) -> Cell { Cell { x, y } }
 
@@ -30,14 +33,25 @@ pub fn random_shape(edit rng: random.Rng, size: Int, is_thin: Bool) -> Set<Cell>
   cells
 }
 
-// A chain of 38 modules with each end shut in a hole, so that nothing on the outside is free.
-pub fn double_spiral() -> Set<Cell> {
-  squares("#####/#...#/#.#.#/#.#.#/###.#/...##/..##/..#.###/..#.#.#/..#.#.#/..#...#/..#####")
+pub fn example_text(name: Str) -> Text {
+  file = examples.first_where(it => it.0 == name) else panic("there's no examples/{name}")
+  file.1.utf8_lossy()
 }
+
+pub fn example_shape(name: Str) -> Set<Cell> { squares(example_text(name).replace("\n", "/")) }
+
+// A chain of 38 modules with each end shut in a hole, so that nothing on the outside is free.
+pub fn double_spiral() -> Set<Cell> { example_shape("spiral.txt") }
 
 // Names the shapes 0.txt, 1.txt and so on.
 pub fn drawings(shapes: [Set<Cell>]) -> List<Drawing> {
   List.filled_by(shapes.size, i => Drawing { name: "{i}.txt", cells: shapes[i] })
+}
+
+// Plans a show from the first shape through the others.
+pub fn show_through(shapes: [Set<Cell>], settings: Settings = Settings {}) -> Show {
+  drawn = drawings(shapes)
+  show.make(drawn[0], drawn[1..], settings)
 }
 
 // A show of these plans, from 0.txt to 1.txt and so on, with `unplayed` more acts that it never

@@ -1,6 +1,6 @@
 // A film that's pasted into a page shares that page's styles and ids with everything else there.
 import random
-import ./helpers { drawings, random_shape, show_of }
+import ./helpers { random_shape, show_of, show_through }
 import ./plan { Plan }
 import ./show
 import ./svg
@@ -27,12 +27,11 @@ fn film_parts(recipe: Recipe) -> List<Element> {
   var rng = random.new(recipe.seed)
   start = random_shape(edit rng, recipe.size, is_thin: false)
   target = random_shape(edit rng, recipe.size, is_thin: true)
-  drawn = drawings([start, target])
   played = if recipe.is_stuck {
     far = Set.of(target.map(cell => cell.shifted(4 * Int(recipe.distance), 0)))
     show_of([Plan(start, far)])
   } else {
-    show.make(drawn[0], drawn[1..], show.Settings { loops: recipe.loops })
+    show_through([start, target], show.Settings { loops: recipe.loops })
   }
 
   parts(viewer.read(svg.render(played, none)))

@@ -1,5 +1,5 @@
 import random
-import ./helpers { cell, double_spiral, random_shape, squares }
+import ./helpers { cell, double_spiral, example_shape, random_shape, squares }
 import ./rules
 
 test "planning backward can finish where planning forward doesn't" {
@@ -72,16 +72,14 @@ test "a lone module is stuck unless it's already there" {
   expect make(squares(".#"), squares(".#")).is_complete()
 }
 
-const house: Str = embed "../examples/house.txt"
-
 test "the target grows no tail when unwinding the start is enough" {
-  plan = make(double_spiral(), squares(house.replace("\n", "/")))
+  plan = make(double_spiral(), example_shape("house.txt"))
   expect plan.is_complete()
   expect plan.trips.all(trip => trip[trip.size - 1].x <= 13)  // That's the house's right edge.
 }
 
 test "a stuck plan is the attempt that went forward from the start" {
-  (start, target) = (squares(house.replace("\n", "/")), double_spiral())
+  (start, target) = (example_shape("house.txt"), double_spiral())
   for (from, to) in [(start, target), (target, start)] {
     stuck = make(from, to, may_unwind: false)
     expect not stuck.is_complete() and stuck.trips == builder.build(from, to).trips

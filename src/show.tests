@@ -1,5 +1,5 @@
 import random
-import ./helpers { double_spiral, drawings, random_shape, squares }
+import ./helpers { double_spiral, drawings, random_shape, show_through, squares }
 
 type RobotSize = Int where 1 <= it <= 12
 type TargetCount = Int where 1 <= it <= 4
@@ -35,21 +35,21 @@ test "each act is planned as its pair would be alone, until one is stuck" (
 }
 
 test "a drawing may come twice, and a loop ends on the start's own squares" {
-  drawn = drawings([squares("###"), squares("##/.#"), squares("##/.#")])
-  made = make(drawn[0], drawn[1..], Settings { loops: true })
+  made =
+    show_through([squares("###"), squares("##/.#"), squares("##/.#")], Settings { loops: true })
   expect made.acts.map(act => act.plan.move_count()) == [1, 0, 1]
   expect made.is_complete() and made.ending().occupied == squares("###")
 }
 
 test "a show that's stuck isn't complete, even on the squares of its last drawing" {
-  drawn = drawings([squares("#"), squares(".#"), squares("#")])
-  made = make(drawn[0], drawn[1..], Settings { loops: each(false, true) })
+  shapes = [squares("#"), squares(".#"), squares("#")]
+  made = show_through(shapes, Settings { loops: each(false, true) })
   expect made.acts.size == 1 and not made.is_complete()
 }
 
 test "a later act may unwind only if the first may" {
   bar = squares("###################/###################")
-  drawn = drawings([bar, bar, double_spiral()])
   may_unwind = each(false, true)
-  expect make(drawn[0], drawn[1..], Settings { may_unwind }).is_complete() == may_unwind
+  made = show_through([bar, bar, double_spiral()], Settings { may_unwind })
+  expect made.is_complete() == may_unwind
 }

@@ -1,8 +1,7 @@
 // These tests read the motion back from the SVG's text, and watch it as an audience would.
 import random
-import ./helpers { cell, double_spiral, drawings, random_shape, show_of, squares }
+import ./helpers { cell, double_spiral, random_shape, show_of, show_through, squares }
 import ./planner
-import ./show
 import ./viewer { Point }
 
 // A module's movement between two of its keys.
@@ -74,13 +73,8 @@ fn watch(motion: Motion) -> List<(Cell, Cell)> {
   steps
 }
 
-fn play(shapes: [Set<Cell>]) -> Show {
-  drawn = drawings(shapes)
-  show.make(drawn[0], drawn[1..])
-}
-
 fn check_animation(shapes: [Set<Cell>], seconds: F64? = none) {
-  played = play(shapes)
+  played = show_through(shapes)
   picture = render(played, seconds)
   motion = read_motion(picture)
   expect motion.homes.size == shapes[0].size and Set.of(motion.homes) == shapes[0]
@@ -207,7 +201,7 @@ test "the floor has a tile on each square, unless they'd be too small to see" {
 }
 
 fn default_seconds(shapes: [Str]) -> F64 {
-  picture = render(play(shapes.map(shape => squares(shape))), none)
+  picture = render(show_through(shapes.map(shape => squares(shape))), none)
   between(picture, "dur='", "s'").to_float() else panic("not a duration")
 }
 
