@@ -3,32 +3,57 @@ import codec
 import file_details
 import sha256
 import server/scenarios { CommandResult, read_file, read_file_bytes, run_command, write_file }
-import ./grid { Cell }
-import ./helpers { show_of }
+import ./helpers { example_shape, example_text, examples, show_of }
 import ./planner
 import ./viewer
 
-const spiral: [u8] = embed "../examples/spiral.txt"
-const house: [u8] = embed "../examples/house.txt"
-const heart: [u8] = embed "../examples/heart.txt"
-const robot: [u8] = embed "../examples/robot.txt"
-const cottage: [u8] = embed "../examples/cottage.txt"
-const tree: Str = embed "../examples/tree.txt"
-const bush: Str = embed "../examples/bush.txt"
 const readme: Str = embed "../README.md"
 
+// The drawings that every test finds on its disk, beside the project's own in examples/.
+const drawings: List<(Str, Str)> = [
+  // One module
+  ("dot.txt", "#\n"),
+  ("next.txt", ".#\n"),
+  ("distant.txt", "..#\n"),
+
+  // Two modules
+  ("flat.txt", "##\n"),
+  ("up.txt", "#\n#\n"),
+  ("pair.txt", ".##\n"),
+
+  // Three modules
+  ("bar.txt", "###\n"),
+  ("hook.txt", "##\n.#\n"),
+  ("corner.txt", "##\n#.\n"),
+  ("tower.txt", "#\n#\n#\n"),
+  ("middle.txt", ".###\n"),
+  ("far.txt", "\n\n.....##\n......#\n"),
+  ("split.txt", "##.#\n"),
+
+  // Four modules
+  ("block.txt", "##\n##\n"),
+  ("four.txt", "####\n"),
+  ("tall.txt", "#\n#\n#\n#\n"),
+  ("stub.txt", "#\n##\n#\n"),
+
+  // More
+  ("long.txt", "#####\n"),
+  ("tee.txt", "#\n###\n#\n"),
+  ("cup.txt", "###\n###\n.#\n"),
+  ("nine.txt", "###\n###\n###\n"),
+]
+
 fn with_tool(scene: fn()) {
-  files = [
-    ("bar", "###\n"),
-    ("hook", "##\n#.\n"),
-    ("one", "#\n"),
-    ("other", "..#\n"),
-    ("split", "##.#\n"),
-  ]
-  scenarios.run(main, autostart: false, files: files.map(x => (x.0, x.1.bytes)), scene)
+  files = drawings.map(((name, text)) => (name, text.bytes))
+  scenarios.run(main, autostart: false, files: files, () => {
+    for (name, contents) in examples { write_file("examples/{name}", contents) }
+    scene()
+  })
 }
 
-fn read_shape(bytes: [u8]) -> Set<Cell> { drawing.parse(bytes.utf8_lossy()) }
+fn summarized(lines: Str, exit_code: u8 = 0) -> CommandResult {
+  CommandResult { exit_code, stderr: "{lines}\n" }
+}
 
 fn refusal(message: Str) -> CommandResult {
   CommandResult { exit_code: 2, stderr: "blockbot: {message}\n" }
@@ -37,35 +62,35 @@ fn refusal(message: Str) -> CommandResult {
 test "a complete plan is printed or saved, and exits with 0" with scenarios {
   with_tool(() => {
     summary = "Complete: 2 moves in 1 trip.\n"
-    expect run_command("bar hook -o plan.svg") == CommandResult { stderr: summary }
+    expect run_command("bar.txt corner.txt -o plan.svg") == CommandResult { stderr: summary }
     saved = read_file("plan.svg") else panic("nothing was saved")
     expect saved.starts_with("<svg ") and saved.ends_with("</svg>\n")
-    expect run_command("bar hook") == CommandResult { stdout: saved, stderr: summary }
+    expect run_command("bar.txt corner.txt") == CommandResult { stdout: saved, stderr: summary }
   })
 }
 
 test "the README's first example is completed, and its SVG replaces an older one" with scenarios {
   with_tool(() => {
-    write_file("heart", heart)
-    write_file("robot", robot)
     write_file("plan.svg", "older")
-    expect run_command("heart robot -o plan.svg").exit_code == 0
-    expect read_file("plan.svg")
-      == svg.render(show_of([planner.make(read_shape(heart), read_shape(robot))]), none)
+    expect run_command("examples/heart.txt examples/robot.txt -o plan.svg").exit_code == 0
+    expect read_file("plan.svg") == svg.render(
+      show_of([planner.make(example_shape("heart.txt"), example_shape("robot.txt"))]),
+      none,
+    )
   })
 }
 
 test "--seconds sets the time between the opening and closing pauses" with scenarios {
   with_tool(() => {
-    expect run_command("bar hook --seconds 20").stdout.contains("dur='24.000s'")
-    expect run_command("bar hook --seconds 0").exit_code == 2
+    expect run_command("bar.txt corner.txt --seconds 20").stdout.contains("dur='24.000s'")
+    expect run_command("bar.txt corner.txt --seconds 0").exit_code == 2
   })
 }
 
 test "a length that would swallow the pauses is refused" with scenarios {
   with_tool(() => {
-    expect run_command("bar hook --seconds 100000").exit_code == 0
-    expect run_command("bar hook --seconds {each(100_001, 10.pow(17), Int.max_value())}")
+    expect run_command("bar.txt corner.txt --seconds 100000").exit_code == 0
+    expect run_command("bar.txt corner.txt --seconds {each(100_001, 10.pow(17), Int.max_value())}")
       == refusal("--seconds: has to be from 1 to 100000 (see --help)")
   })
 }
@@ -83,7 +108,7 @@ type Zeros = Int where 0 <= it <= 16
 test "every length that's accepted keeps its pauses" (digits: u8, zeros: Zeros) with scenarios {
   seconds = Int(digits) * 10.pow(zeros)
   with_tool(() => {
-    outcome = run_command("bar hook --seconds {seconds}")
+    outcome = run_command("bar.txt corner.txt --seconds {seconds}")
     if outcome.exit_code == 2 and not (1 <= seconds <= 86_400) { return }
     end = 1.0 + F64(seconds)
     for (moment, words) in [
@@ -101,19 +126,21 @@ test "every length that's accepted keeps its pauses" (digits: u8, zeros: Zeros) 
 
 test "a drawing is never replaced by the SVG" with scenarios {
   with_tool(() => {
-    expect run_command("bar hook -o ./hook") == refusal("the SVG would replace the drawing hook")
-    expect read_file("hook") == "##\n#.\n"
-    expect run_command("bar hook -o ./bar") == refusal("the SVG would replace the drawing bar")
-    expect read_file("bar") == "###\n"
+    expect run_command("bar.txt corner.txt -o ./corner.txt")
+      == refusal("the SVG would replace the drawing corner.txt")
+    expect read_file("corner.txt") == "##\n#.\n"
+    expect run_command("bar.txt corner.txt -o ./bar.txt")
+      == refusal("the SVG would replace the drawing bar.txt")
+    expect read_file("bar.txt") == "###\n"
   })
 }
 
 test "an SVG that can't be saved exits with 3" with scenarios {
   with_tool(() => {
-    expect run_command("bar hook -o missing/plan.svg").exit_code == 3
+    expect run_command("bar.txt corner.txt -o missing/plan.svg").exit_code == 3
 
     // Even a stuck plan doesn't exit with 1, or print its summary.
-    expect run_command("one other -o missing/plan.svg") == CommandResult {
+    expect run_command("dot.txt distant.txt -o missing/plan.svg") == CommandResult {
       exit_code: 3,
       stderr: "blockbot: couldn't write the SVG: missing/plan.svg: no such file or folder\n",
     }
@@ -124,13 +151,13 @@ test "a kill, a power cut or a failing disk leaves the old SVG or the whole new 
     with scenarios {
   with_tool(() => {
     write_file("plan.svg", "older")
-    scenarios.check_all_or_nothing("bar hook -o {each("plan.svg", "new.svg")}")
+    scenarios.check_all_or_nothing("bar.txt corner.txt -o {each("plan.svg", "new.svg")}")
   })
 }
 
 test "a plan that's stuck shows where, and exits with 1" with scenarios {
   with_tool(() => {
-    outcome = run_command("one other")
+    outcome = run_command("dot.txt distant.txt")
     expect outcome.exit_code == 1
     expect outcome.stderr.contains("A lone module has nothing to move along.\n\no.+\n")
   })
@@ -138,10 +165,8 @@ test "a plan that's stuck shows where, and exits with 1" with scenarios {
 
 test "the spiral gets stuck only with --no-unwind" with scenarios {
   with_tool(() => {
-    write_file("spiral", spiral)
-    write_file("house", house)
-    expect run_command("spiral house").exit_code == 0
-    outcome = run_command("spiral house --no-unwind")
+    expect run_command("examples/spiral.txt examples/house.txt").exit_code == 0
+    outcome = run_command("examples/spiral.txt examples/house.txt --no-unwind")
     expect outcome.exit_code == 1 and outcome.stderr.starts_with("Stuck after ")
     expect outcome.stdout.contains(">Stuck after ")
   })
@@ -158,58 +183,41 @@ fn readme_output(arguments: Str) -> Text {
 
 test "the README's stuck example is what's printed, and what's animated" with scenarios {
   with_tool(() => {
-    write_file("house", house)
-    write_file("spiral", spiral)
     example = readme_output("examples/house.txt examples/spiral.txt --no-unwind -o out/stuck.svg")
-    expect run_command("house spiral --no-unwind -o stuck.svg")
+    expect run_command("examples/house.txt examples/spiral.txt --no-unwind -o stuck.svg")
       == CommandResult { exit_code: 1, stderr: example }
 
     // frames.tests checks what `render` draws.
-    stuck = show_of([planner.make(read_shape(house), read_shape(spiral), may_unwind: false)])
+    stuck = show_of([
+      planner.make(example_shape("house.txt"), example_shape("spiral.txt"), may_unwind: false),
+    ])
     expect read_file("stuck.svg") == svg.render(stuck, none)
-    expect run_command("house spiral --no-unwind")
+    expect run_command("examples/house.txt examples/spiral.txt --no-unwind")
       == CommandResult { exit_code: 1, stdout: svg.render(stuck, none), stderr: example }
   })
 }
 
 test "bad input is explained" with scenarios {
   with_tool(() => {
-    expect run_command("bar missing") == refusal("missing: no such file or folder")
-    expect run_command("one bar") == refusal("the start has 1 module, but the target has 3")
-    expect run_command("split bar") == refusal(
-      "split: the module at line 1, column 4 isn't joined edge to edge with the one at line 1, column 1"
+    expect run_command("bar.txt missing") == refusal("missing: no such file or folder")
+    expect run_command("dot.txt bar.txt") == refusal("the start has 1 module, but the target has 3")
+    expect run_command("split.txt bar.txt") == refusal(
+      "split.txt: the module at line 1, column 4 isn't joined edge to edge with the one at line 1, column 1"
     )
-    expect run_command("bar one") == refusal("the start has 3 modules, but the target has 1")
+    expect run_command("bar.txt dot.txt")
+      == refusal("the start has 3 modules, but the target has 1")
     write_file("blank", "..\n")
-    expect run_command("bar blank") == refusal("blank: there are no modules. Draw each one as #")
+    expect run_command("bar.txt blank")
+      == refusal("blank: there are no modules. Draw each one as #")
     write_file("tabbed", "#\n##\t\n")
-    expect run_command("tabbed bar")
+    expect run_command("tabbed bar.txt")
       == refusal("tabbed: line 2, column 3: use # for a module, and . or a space for a gap")
-    expect run_command("bar").exit_code == 2
+    expect run_command("bar.txt").exit_code == 2
   })
 }
 
-fn with_show(scene: fn()) {
-  files = [
-    ("bar.txt", "###\n"),
-    ("hook.txt", "##\n.#\n"),
-    ("tower.txt", "#\n#\n#\n"),
-    ("far.txt", "\n\n.....##\n......#\n"),
-    ("flat.txt", "##\n"),
-    ("up.txt", "#\n#\n"),
-    ("block.txt", "##\n##\n"),
-    ("dot.txt", "#\n"),
-    ("next.txt", ".#\n"),
-  ]
-  scenarios.run(main, autostart: false, files: files.map(x => (x.0, x.1.bytes)), scene)
-}
-
-fn summarized(lines: Str, exit_code: u8 = 0) -> CommandResult {
-  CommandResult { exit_code, stderr: "{lines}\n" }
-}
-
 test "several targets are built in turn, and one may come twice" with scenarios {
-  with_show(() => {
+  with_tool(() => {
     expect run_command("bar.txt hook.txt hook.txt tower.txt -o show.svg") == summarized("""
       Complete: 4 moves in 3 trips.
       Act 1, bar.txt to hook.txt: 1 move in 1 trip.
@@ -231,7 +239,7 @@ test "several targets are built in turn, and one may come twice" with scenarios 
 }
 
 test "--loop adds an act that goes back to the start" with scenarios {
-  with_show(() => {
+  with_tool(() => {
     expect run_command("bar.txt hook.txt --loop -o show.svg") == summarized("""
       Complete: 2 moves in 2 trips.
       Act 1, bar.txt to hook.txt: 1 move in 1 trip.
@@ -243,7 +251,7 @@ test "--loop adds an act that goes back to the start" with scenarios {
 }
 
 test "a show that's stuck in its first act still has that act's line" with scenarios {
-  with_show(() => {
+  with_tool(() => {
     expect run_command("dot.txt next.txt {each("dot.txt", "--loop")} -o show.svg") == summarized(
       """
         Stuck after 0 moves in 0 trips, with 1 square unfilled.
@@ -260,25 +268,23 @@ test "a show that's stuck in its first act still has that act's line" with scena
 }
 
 test "a show ends in the first act that's stuck, with that act's reason and map" with scenarios {
-  with_show(() => {
-    write_file("house.txt", house)
-    write_file("spiral.txt", spiral)
-    alone = run_command("house.txt spiral.txt --no-unwind").stderr
-    expect run_command("house.txt house.txt spiral.txt house.txt --no-unwind -o show.svg")
-      == summarized(
-        """
-          Stuck after 489 moves in 36 trips, with 3 squares unfilled.
-          Act 1, house.txt to house.txt: 0 moves in 0 trips.
-          Act 2, house.txt to spiral.txt: stuck after 489 moves in 36 trips.
-          {alone.lines()[1..].join("\n")}
-          """,
-        exit_code: 1,
-      )
+  with_tool(() => {
+    (house, spiral) = ("examples/house.txt", "examples/spiral.txt")
+    alone = run_command("{house} {spiral} --no-unwind").stderr
+    expect run_command("{house} {house} {spiral} {house} --no-unwind -o show.svg") == summarized(
+      """
+        Stuck after 489 moves in 36 trips, with 3 squares unfilled.
+        Act 1, {house} to {house}: 0 moves in 0 trips.
+        Act 2, {house} to {spiral}: stuck after 489 moves in 36 trips.
+        {alone.lines()[1..].join("\n")}
+        """,
+      exit_code: 1,
+    )
   })
 }
 
 test "of three drawings or more, the first whose size differs is named" with scenarios {
-  with_show(() => {
+  with_tool(() => {
     expect run_command("bar.txt hook.txt block.txt")
       == refusal("block.txt has 4 modules, but the start has 3")
     expect run_command("bar.txt dot.txt block.txt")
@@ -289,7 +295,7 @@ test "of three drawings or more, the first whose size differs is named" with sce
 }
 
 test "a drawing is checked even if the show would be stuck before it" with scenarios {
-  with_show(() => {
+  with_tool(() => {
     expect run_command("dot.txt next.txt bar.txt")
       == refusal("bar.txt has 3 modules, but the start has 1")
     expect run_command("dot.txt next.txt missing") == refusal("missing: no such file or folder")
@@ -297,7 +303,7 @@ test "a drawing is checked even if the show would be stuck before it" with scena
 }
 
 test "the SVG replaces none of a show's drawings" with scenarios {
-  with_show(() => {
+  with_tool(() => {
     name = each("bar.txt", "hook.txt", "tower.txt")
     before = read_file(name)
     expect run_command("bar.txt hook.txt tower.txt -o {name}")
@@ -308,14 +314,14 @@ test "the SVG replaces none of a show's drawings" with scenarios {
 
 test "an -o that's one of the show's drawings is refused as it's read, under the show's name"
     with scenarios {
-  with_show(() => {
+  with_tool(() => {
     expect run_command("bar.txt hook.txt{each("", " missing", " block.txt")} -o ./hook.txt")
       == refusal("the SVG would replace the drawing hook.txt")
   })
 }
 
 test "--place gives even one act a line, but leaves its captions plain" with scenarios {
-  with_show(() => {
+  with_tool(() => {
     expect run_command("flat.txt up.txt --place -o show.svg") == summarized("""
       Complete: 1 move in 1 trip.
       Act 1, flat.txt to up.txt shifted by (0, -1): 1 move in 1 trip.
@@ -327,7 +333,7 @@ test "--place gives even one act a line, but leaves its captions plain" with sce
 }
 
 test "each target is placed by the one before, and the way back isn't placed" with scenarios {
-  with_show(() => {
+  with_tool(() => {
     expect run_command("bar.txt tower.txt far.txt --place --loop -o show.svg") == summarized("""
       Complete: 4 moves in 4 trips.
       Act 1, bar.txt to tower.txt shifted by (1, -1): 2 moves in 2 trips.
@@ -338,22 +344,17 @@ test "each target is placed by the one before, and the way back isn't placed" wi
 }
 
 test "placing the robot by the heart saves most of the moves" with scenarios {
-  with_show(() => {
-    write_file("heart", heart)
-    write_file("robot", robot)
-    expect run_command("heart robot").stderr.starts_with("Complete: 1,354 moves ")
-    expect run_command("heart robot --place").stderr.starts_with("Complete: 206 moves ")
+  with_tool(() => {
+    expect run_command("examples/heart.txt examples/robot.txt").stderr
+      .starts_with("Complete: 1,354 moves ")
+    expect run_command("examples/heart.txt examples/robot.txt --place").stderr
+      .starts_with("Complete: 206 moves ")
   })
 }
 
 test "the README's show is what's printed, and it ends where it began" with scenarios {
-  files: List<(Str, [u8])> = [
-    ("examples/heart.txt", heart),
-    ("examples/robot.txt", robot),
-    ("examples/cottage.txt", cottage),
-    ("out/show.svg", "older"),
-  ]
-  scenarios.run(main, autostart: false, files: files, () => {
+  with_tool(() => {
+    write_file("out/show.svg", "older")
     arguments =
       "examples/heart.txt examples/robot.txt examples/cottage.txt --place --loop -o out/show.svg"
     expect run_command(arguments) == CommandResult { stderr: readme_output(arguments) }
@@ -368,40 +369,19 @@ test "the README's show is what's printed, and it ends where it began" with scen
 
 // These are the SHA-256 sums of two films. Change them only after comparing the films in a browser.
 test "two drawings alone give the same SVG as ever" with scenarios {
-  (start, target, options, sum) = each(
-    (heart, robot, "", "0b4606a9a43abe884b0e84db55da981ecfddcf0b071cef3e021eb33a6c166753"),
+  (arguments, sum) = each(
     (
-      house,
-      spiral,
-      " --no-unwind",
+      "examples/heart.txt examples/robot.txt",
+      "0b4606a9a43abe884b0e84db55da981ecfddcf0b071cef3e021eb33a6c166753",
+    ),
+    (
+      "examples/house.txt examples/spiral.txt --no-unwind",
       "338b98ad2fe6fb23ae0fcb74dd5a744057fb58147b7189843aa4b9caccb84423",
     ),
   )
 
   with_tool(() => {
-    write_file("start", start)
-    write_file("target", target)
-    expect codec.hex(sha256.sha256(run_command("start target{options}").stdout)) == sum
-  })
-}
-
-fn with_sketches(scene: fn()) {
-  with_show(() => {
-    for (name, picture) in [
-      ("four.txt", "####\n"),
-      ("long.txt", "#####\n"),
-      ("middle.txt", ".###\n"),
-      ("tall.txt", "#\n#\n#\n#\n"),
-      ("nine.txt", "###\n###\n###\n"),
-      ("cup.txt", "###\n###\n.#\n"),
-      ("stub.txt", "#\n##\n#\n"),
-      ("tee.txt", "#\n###\n#\n"),
-      ("pair.txt", ".##\n"),
-    ] {
-      write_file(name, picture)
-    }
-
-    scene()
+    expect codec.hex(sha256.sha256(run_command(arguments).stdout)) == sum
   })
 }
 
@@ -413,7 +393,7 @@ test "--trim takes the extra modules from the start or a target, and says so" wi
     ("stub.txt tee.txt", "0 moves in 0 trips", "1 module from tee.txt"),
   )
 
-  with_sketches(() => {
+  with_tool(() => {
     expect run_command("{names} --trim -o show.svg")
       == summarized("Complete: {moves}.\nTrimmed {loss}.")
   })
@@ -421,7 +401,7 @@ test "--trim takes the extra modules from the start or a target, and says so" wi
 
 test "trimmed shapes are placed and looped, and a name that's given twice has one line"
     with scenarios {
-  with_sketches(() => {
+  with_tool(() => {
     expect run_command("long.txt tall.txt bar.txt tall.txt --trim --place --loop -o show.svg")
       == summarized("""
         Complete: 8 moves in 8 trips.
@@ -440,7 +420,7 @@ test "trimmed shapes are placed and looped, and a name that's given twice has on
 
 test "a stuck show names what was trimmed before its reason, even if it's never reached"
     with scenarios {
-  with_sketches(() => {
+  with_tool(() => {
     ending = "A lone module has nothing to move along.\n\no+\n\n"
       + "# in place   o out of place   + unfilled"
     expect run_command("dot.txt pair.txt --trim -o show.svg") == summarized(
@@ -465,7 +445,7 @@ test "a stuck show names what was trimmed before its reason, even if it's never 
 }
 
 test "drawings are checked as they're drawn, and only --trim lets sizes differ" with scenarios {
-  with_sketches(() => {
+  with_tool(() => {
     expect run_command("four.txt tower.txt")
       == refusal("the start has 4 modules, but the target has 3")
     write_file("empty.txt", "...\n")
@@ -479,14 +459,14 @@ test "drawings are checked as they're drawn, and only --trim lets sizes differ" 
 }
 
 test "--trim changes nothing if the sizes agree" with scenarios {
-  with_show(() => {
+  with_tool(() => {
     arguments = each("bar.txt hook.txt", "bar.txt far.txt --place --loop", "dot.txt next.txt")
     expect run_command("{arguments} --trim") == run_command(arguments)
   })
 }
 
 test "the film is that of drawings that were erased by hand, and left in one piece" with scenarios {
-  with_show(() => {
+  with_tool(() => {
     options = each("", " --loop", " --place --loop")
     write_file("arch", "#####\n#...#\n##.##\n")
     write_file("ring", "####\n#..#\n####\n")
@@ -508,12 +488,8 @@ test "the help lists --trim" with scenarios {
 }
 
 test "the README's trimmed show is what's printed" with scenarios {
-  files: List<(Str, [u8])> = [
-    ("examples/heart.txt", heart),
-    ("examples/house.txt", house),
-    ("out/trimmed.svg", "older"),
-  ]
-  scenarios.run(main, autostart: false, files: files, () => {
+  with_tool(() => {
+    write_file("out/trimmed.svg", "older")
     arguments = "examples/heart.txt examples/house.txt --trim --place -o out/trimmed.svg"
     expect run_command(arguments) == CommandResult { stderr: readme_output(arguments) }
   })
@@ -521,7 +497,7 @@ test "the README's trimmed show is what's printed" with scenarios {
 
 test "a drawing that isn't in the show isn't replaced either" with scenarios {
   (name, contents) = each(("tower.txt", "#\n#\n#\n"), ("./draft", "\u{feff}##. #\r\n\r\n.#\r\n"))
-  with_show(() => {
+  with_tool(() => {
     write_file(name, contents)
     expect run_command("-o {name} bar.txt hook.txt")
       == refusal("the SVG would replace the drawing {name}")
@@ -530,7 +506,7 @@ test "a drawing that isn't in the show isn't replaced either" with scenarios {
 }
 
 test "an older SVG is replaced, though it has a #" with scenarios {
-  with_show(() => {
+  with_tool(() => {
     write_file("old.svg", "<svg xmlns='http://www.w3.org/2000/svg'><rect fill='#111827'/></svg>\n")
     expect run_command("hook.txt tower.txt -o old.svg")
       == summarized("Complete: 3 moves in 2 trips.")
@@ -588,13 +564,13 @@ test "a file is kept if it's a drawing, and replaced if it isn't" (
 
   with_tool(() => {
     write_file("file", contents)
-    outcome = run_command("bar hook -o file")
+    outcome = run_command("bar.txt corner.txt -o file")
     if sketch.stray is none and contents.has('#') {
       expect outcome == refusal("the SVG would replace the drawing file")
       expect read_file_bytes("file") == contents
     } else {
       expect outcome == summarized("Complete: 2 moves in 1 trip.")
-      expect read_file("file") == run_command("bar hook").stdout
+      expect read_file("file") == run_command("bar.txt corner.txt").stdout
     }
   })
 }
@@ -602,7 +578,12 @@ test "a file is kept if it's a drawing, and replaced if it isn't" (
 test "byte-order marks at the start of a file change no answer" (marks: Marks, sketch: Sketch)
     with scenarios {
   with_tool(() => {
-    for arguments in ["file bar --trim", "hook file", "bar file -o file", "bar hook -o file"] {
+    for arguments in [
+      "file bar.txt --trim",
+      "corner.txt file",
+      "bar.txt file -o file",
+      "bar.txt corner.txt -o file",
+    ] {
       write_file("file", sketch.bytes())
       plain = run_command(arguments)
       write_file("file", marks.bytes() + sketch.bytes())
@@ -612,7 +593,7 @@ test "byte-order marks at the start of a file change no answer" (marks: Marks, s
 }
 
 test "a drawing that can't be read is replaced" with scenarios {
-  with_show(() => {
+  with_tool(() => {
     scenarios.main_host().edit_disk(disk => {
       with Fs, Disk, FileInfo, FileControl = edit disk { file_details.chmod("tower.txt", 0o200) }
     })
@@ -623,7 +604,7 @@ test "a drawing that can't be read is replaced" with scenarios {
 }
 
 test "what's wrong with the show's drawings is said before what's wrong with -o" with scenarios {
-  with_show(() => {
+  with_tool(() => {
     arguments = each("bar.txt block.txt", "bar.txt hook.txt block.txt", "bar.txt missing")
     expect run_command("{arguments} -o {each("tower.txt", "nodir/x.svg", ".")}")
       == run_command(arguments)
@@ -633,12 +614,11 @@ test "what's wrong with the show's drawings is said before what's wrong with -o"
 // Placing the bush by the tree takes far longer than a test is given.
 test "a missing folder is reported before the planning" with scenarios {
   with_tool(() => {
-    write_file("tree.txt", tree)
-    write_file("bush.txt", bush)
-    expect run_command("tree.txt bush.txt --place -o nodir/x.svg") == CommandResult {
-      exit_code: 3,
-      stderr: "blockbot: couldn't write the SVG: nodir/x.svg: no such file or folder\n",
-    }
+    expect run_command("examples/tree.txt examples/bush.txt --place -o nodir/x.svg")
+      == CommandResult {
+        exit_code: 3,
+        stderr: "blockbot: couldn't write the SVG: nodir/x.svg: no such file or folder\n",
+      }
   })
 }
 
@@ -649,7 +629,7 @@ fn each_hopeless_output() -> (Str, Str) {
     ("folder/nodir/deeper/x.svg", "folder/nodir/deeper/x.svg: no such file or folder"),
     ("nodir/../x.svg", "nodir/../x.svg: no such file or folder"),
     ("broken/x.svg", "broken/x.svg: no such file or folder"),
-    ("bar/x.svg", "bar/x.svg: it isn't a folder"),
+    ("bar.txt/x.svg", "bar.txt/x.svg: it isn't a folder"),
     ("folder", "folder: it's a folder"),
     ("link", "folder: it's a folder"),
     ("folder/", "folder/: the path or the operation is invalid"),
@@ -663,11 +643,9 @@ fn disk_contents() -> (Map<Text, List<u8>>, Map<Text, Bool>) {
 }
 
 test "an -o that can't work is refused with no wait, and nothing is created" with scenarios {
-  arguments = each("bar hook", "tree.txt bush.txt --place")
+  arguments = each("bar.txt corner.txt", "examples/tree.txt examples/bush.txt --place")
   (name, problem) = each_hopeless_output()
   with_tool(() => {
-    write_file("tree.txt", tree)
-    write_file("bush.txt", bush)
     write_file("folder/other", "other")
     scenarios.main_host().edit_disk(disk => {
       with Fs, Disk, FileInfo, FileControl = edit disk {
@@ -686,11 +664,11 @@ test "an -o that can't work is refused with no wait, and nothing is created" wit
 // Planning the other eight places takes far longer than a test is given.
 test "--place finds at once that a branching drawing needn't move" with scenarios {
   with_tool(() => {
-    write_file("tree.txt", tree)
+    tree = example_text("tree.txt")
     write_file("moved.txt", "\n\n" + tree.lines().map(line => "...{line}\n").join(""))
-    expect run_command("tree.txt moved.txt --place -o show.svg") == summarized("""
+    expect run_command("examples/tree.txt moved.txt --place -o show.svg") == summarized("""
       Complete: 0 moves in 0 trips.
-      Act 1, tree.txt to moved.txt shifted by (-3, -2): 0 moves in 0 trips.
+      Act 1, examples/tree.txt to moved.txt shifted by (-3, -2): 0 moves in 0 trips.
       """)
   })
 }
@@ -719,7 +697,7 @@ test "each act that two moves can do takes two" with scenarios {
 
 test "a drawing that begins with two byte-order marks is read, and isn't replaced" with scenarios {
   twice = "\u{feff}\u{feff}##\n.#\n"
-  with_show(() => {
+  with_tool(() => {
     write_file("twice.txt", twice)
     expect run_command("-o twice.txt bar.txt tower.txt")
       == refusal("the SVG would replace the drawing twice.txt")
@@ -730,7 +708,7 @@ test "a drawing that begins with two byte-order marks is read, and isn't replace
 
 test "any number of byte-order marks are ignored, and take up no column" with scenarios {
   mark = "\u{feff}"
-  with_show(() => {
+  with_tool(() => {
     write_file("thrice.txt", "{mark.repeat(3)}##\r\n.#\r\n")
     expect run_command("bar.txt thrice.txt -o show.svg")
       == summarized("Complete: 1 move in 1 trip.")
