@@ -1,8 +1,7 @@
 // These tests run the real main on a simulated machine.
 import codec
-import file_details
 import sha256
-import server/scenarios { CommandResult, read_file, read_file_bytes, run_command, write_file }
+import server/scenarios { CommandResult, read_file, run_command, write_file }
 import ./helpers { example_shape, example_text, examples, show_of }
 import ./planner
 import ./viewer
@@ -43,7 +42,7 @@ const drawings: List<(Str, Str)> = [
   ("nine.txt", "###\n###\n###\n"),
 ]
 
-fn with_tool(scene: fn()) {
+pub fn with_tool(scene: fn()) {
   files = drawings.map(((name, text)) => (name, text.bytes))
   scenarios.run(main, autostart: false, files: files, () => {
     for (name, contents) in examples { write_file("examples/{name}", contents) }
@@ -51,22 +50,12 @@ fn with_tool(scene: fn()) {
   })
 }
 
-fn summarized(lines: Str, exit_code: u8 = 0) -> CommandResult {
+pub fn summarized(lines: Str, exit_code: u8 = 0) -> CommandResult {
   CommandResult { exit_code, stderr: "{lines}\n" }
 }
 
-fn refusal(message: Str) -> CommandResult {
+pub fn refusal(message: Str) -> CommandResult {
   CommandResult { exit_code: 2, stderr: "blockbot: {message}\n" }
-}
-
-test "a complete plan is printed or saved, and exits with 0" with scenarios {
-  with_tool(() => {
-    summary = "Complete: 2 moves in 1 trip.\n"
-    expect run_command("bar.txt corner.txt -o plan.svg") == CommandResult { stderr: summary }
-    saved = read_file("plan.svg") else panic("nothing was saved")
-    expect saved.starts_with("<svg ") and saved.ends_with("</svg>\n")
-    expect run_command("bar.txt corner.txt") == CommandResult { stdout: saved, stderr: summary }
-  })
 }
 
 test "the README's first example is completed, and its SVG replaces an older one" with scenarios {
@@ -124,37 +113,6 @@ test "every length that's accepted keeps its pauses" (digits: u8, zeros: Zeros) 
   })
 }
 
-test "a drawing is never replaced by the SVG" with scenarios {
-  with_tool(() => {
-    expect run_command("bar.txt corner.txt -o ./corner.txt")
-      == refusal("the SVG would replace the drawing corner.txt")
-    expect read_file("corner.txt") == "##\n#.\n"
-    expect run_command("bar.txt corner.txt -o ./bar.txt")
-      == refusal("the SVG would replace the drawing bar.txt")
-    expect read_file("bar.txt") == "###\n"
-  })
-}
-
-test "an SVG that can't be saved exits with 3" with scenarios {
-  with_tool(() => {
-    expect run_command("bar.txt corner.txt -o missing/plan.svg").exit_code == 3
-
-    // Even a stuck plan doesn't exit with 1, or print its summary.
-    expect run_command("dot.txt distant.txt -o missing/plan.svg") == CommandResult {
-      exit_code: 3,
-      stderr: "blockbot: couldn't write the SVG: missing/plan.svg: no such file or folder\n",
-    }
-  })
-}
-
-test "a kill, a power cut or a failing disk leaves the old SVG or the whole new one"
-    with scenarios {
-  with_tool(() => {
-    write_file("plan.svg", "older")
-    scenarios.check_all_or_nothing("bar.txt corner.txt -o {each("plan.svg", "new.svg")}")
-  })
-}
-
 test "a plan that's stuck shows where, and exits with 1" with scenarios {
   with_tool(() => {
     outcome = run_command("dot.txt distant.txt")
@@ -194,25 +152,6 @@ test "the README's stuck example is what's printed, and what's animated" with sc
     expect read_file("stuck.svg") == svg.render(stuck, none)
     expect run_command("examples/house.txt examples/spiral.txt --no-unwind")
       == CommandResult { exit_code: 1, stdout: svg.render(stuck, none), stderr: example }
-  })
-}
-
-test "bad input is explained" with scenarios {
-  with_tool(() => {
-    expect run_command("bar.txt missing") == refusal("missing: no such file or folder")
-    expect run_command("dot.txt bar.txt") == refusal("the start has 1 module, but the target has 3")
-    expect run_command("split.txt bar.txt") == refusal(
-      "split.txt: the module at line 1, column 4 isn't joined edge to edge with the one at line 1, column 1"
-    )
-    expect run_command("bar.txt dot.txt")
-      == refusal("the start has 3 modules, but the target has 1")
-    write_file("blank", "..\n")
-    expect run_command("bar.txt blank")
-      == refusal("blank: there are no modules. Draw each one as #")
-    write_file("tabbed", "#\n##\t\n")
-    expect run_command("tabbed bar.txt")
-      == refusal("tabbed: line 2, column 3: use # for a module, and . or a space for a gap")
-    expect run_command("bar.txt").exit_code == 2
   })
 }
 
@@ -280,43 +219,6 @@ test "a show ends in the first act that's stuck, with that act's reason and map"
         """,
       exit_code: 1,
     )
-  })
-}
-
-test "of three drawings or more, the first whose size differs is named" with scenarios {
-  with_tool(() => {
-    expect run_command("bar.txt hook.txt block.txt")
-      == refusal("block.txt has 4 modules, but the start has 3")
-    expect run_command("bar.txt dot.txt block.txt")
-      == refusal("dot.txt has 1 module, but the start has 3")
-    expect run_command("bar.txt block.txt --loop")
-      == refusal("the start has 3 modules, but the target has 4")
-  })
-}
-
-test "a drawing is checked even if the show would be stuck before it" with scenarios {
-  with_tool(() => {
-    expect run_command("dot.txt next.txt bar.txt")
-      == refusal("bar.txt has 3 modules, but the start has 1")
-    expect run_command("dot.txt next.txt missing") == refusal("missing: no such file or folder")
-  })
-}
-
-test "the SVG replaces none of a show's drawings" with scenarios {
-  with_tool(() => {
-    name = each("bar.txt", "hook.txt", "tower.txt")
-    before = read_file(name)
-    expect run_command("bar.txt hook.txt tower.txt -o {name}")
-      == refusal("the SVG would replace the drawing {name}")
-    expect read_file(name) == before
-  })
-}
-
-test "an -o that's one of the show's drawings is refused as it's read, under the show's name"
-    with scenarios {
-  with_tool(() => {
-    expect run_command("bar.txt hook.txt{each("", " missing", " block.txt")} -o ./hook.txt")
-      == refusal("the SVG would replace the drawing hook.txt")
   })
 }
 
@@ -495,172 +397,6 @@ test "the README's trimmed show is what's printed" with scenarios {
   })
 }
 
-test "a drawing that isn't in the show isn't replaced either" with scenarios {
-  (name, contents) = each(("tower.txt", "#\n#\n#\n"), ("./draft", "\u{feff}##. #\r\n\r\n.#\r\n"))
-  with_tool(() => {
-    write_file(name, contents)
-    expect run_command("-o {name} bar.txt hook.txt")
-      == refusal("the SVG would replace the drawing {name}")
-    expect read_file(name) == contents
-  })
-}
-
-test "an older SVG is replaced, though it has a #" with scenarios {
-  with_tool(() => {
-    write_file("old.svg", "<svg xmlns='http://www.w3.org/2000/svg'><rect fill='#111827'/></svg>\n")
-    expect run_command("hook.txt tower.txt -o old.svg")
-      == summarized("Complete: 3 moves in 2 trips.")
-    expect read_file("old.svg") == run_command("hook.txt tower.txt").stdout
-  })
-}
-
-type Piece = module | dot | space | line_end | windows_line_end
-type Stray = letter | tab | nul | lone_return | late_mark | accent | not_utf8 | part_of_mark
-
-// How far into the file the pieces begin. Files are read in chunks of about these sizes.
-type Margin = nothing | page | many_pages
-
-// How many byte-order marks come first. The longer runs have one that's split between two chunks.
-table Marks  | count: Int {
-  zero       | 0
-  one        | 1
-  two        | 2
-  three      | 3
-  page       | 1366
-  many_pages | 50_000
-}
-
-fn Marks.bytes(self) -> List<u8> { "\u{feff}".repeat(@count).into_bytes() }
-
-fn Piece.bytes(self) -> [u8] { ["#", ".", " ", "\n", "\r\n"][Int(self)].bytes }
-
-fn Stray.bytes(self) -> List<u8> {
-  match self {
-    :not_utf8 => [0xff]
-    :part_of_mark => [0xef, 0xbb]
-    else => copy ["x", "\t", "\u{0}", "\r.", ".\u{feff}", "é"][Int(self)].bytes
-  }
-}
-
-// A file's contents, which have at most one flaw.
-type Sketch { before: List<Piece>, stray: Stray?, after: List<Piece> }
-
-fn Sketch.bytes(self) -> List<u8> {
-  var contents = List<u8>()
-  for piece in @before { contents.extend(piece.bytes()) }
-  if @stray is some(it) { contents.extend(it.bytes()) }
-  for piece in @after { contents.extend(piece.bytes()) }
-  contents
-}
-
-test "a file is kept if it's a drawing, and replaced if it isn't" (
-  marks: Marks,
-  margin: Margin,
-  sketch: Sketch,
-) with scenarios {
-  var contents = marks.bytes()
-  contents.grow_by([0, 4090, 131_066][Int(margin)], '.')
-  contents.extend(sketch.bytes())
-
-  with_tool(() => {
-    write_file("file", contents)
-    outcome = run_command("bar.txt corner.txt -o file")
-    if sketch.stray is none and contents.has('#') {
-      expect outcome == refusal("the SVG would replace the drawing file")
-      expect read_file_bytes("file") == contents
-    } else {
-      expect outcome == summarized("Complete: 2 moves in 1 trip.")
-      expect read_file("file") == run_command("bar.txt corner.txt").stdout
-    }
-  })
-}
-
-test "byte-order marks at the start of a file change no answer" (marks: Marks, sketch: Sketch)
-    with scenarios {
-  with_tool(() => {
-    for arguments in [
-      "file bar.txt --trim",
-      "corner.txt file",
-      "bar.txt file -o file",
-      "bar.txt corner.txt -o file",
-    ] {
-      write_file("file", sketch.bytes())
-      plain = run_command(arguments)
-      write_file("file", marks.bytes() + sketch.bytes())
-      expect run_command(arguments) == plain
-    }
-  })
-}
-
-test "a drawing that can't be read is replaced" with scenarios {
-  with_tool(() => {
-    scenarios.main_host().edit_disk(disk => {
-      with Fs, Disk, FileInfo, FileControl = edit disk { file_details.chmod("tower.txt", 0o200) }
-    })
-
-    expect run_command("bar.txt hook.txt -o tower.txt").exit_code == 0
-    expect read_file("tower.txt") == run_command("bar.txt hook.txt").stdout
-  })
-}
-
-test "what's wrong with the show's drawings is said before what's wrong with -o" with scenarios {
-  with_tool(() => {
-    arguments = each("bar.txt block.txt", "bar.txt hook.txt block.txt", "bar.txt missing")
-    expect run_command("{arguments} -o {each("tower.txt", "nodir/x.svg", ".")}")
-      == run_command(arguments)
-  })
-}
-
-// Placing the bush by the tree takes far longer than a test is given.
-test "a missing folder is reported before the planning" with scenarios {
-  with_tool(() => {
-    expect run_command("examples/tree.txt examples/bush.txt --place -o nodir/x.svg")
-      == CommandResult {
-        exit_code: 3,
-        stderr: "blockbot: couldn't write the SVG: nodir/x.svg: no such file or folder\n",
-      }
-  })
-}
-
-// Each -o that names a folder or lies in a missing one, with what a save says of it.
-fn each_hopeless_output() -> (Str, Str) {
-  each(
-    ("nodir/x.svg", "nodir/x.svg: no such file or folder"),
-    ("folder/nodir/deeper/x.svg", "folder/nodir/deeper/x.svg: no such file or folder"),
-    ("nodir/../x.svg", "nodir/../x.svg: no such file or folder"),
-    ("broken/x.svg", "broken/x.svg: no such file or folder"),
-    ("bar.txt/x.svg", "bar.txt/x.svg: it isn't a folder"),
-    ("folder", "folder: it's a folder"),
-    ("link", "folder: it's a folder"),
-    ("folder/", "folder/: the path or the operation is invalid"),
-    ("nodir/", "nodir/: the path or the operation is invalid"),
-    (".", ".: the path or the operation is invalid"),
-  )
-}
-
-fn disk_contents() -> (Map<Text, List<u8>>, Map<Text, Bool>) {
-  scenarios.main_host().edit_disk(disk => (disk.files, disk.folders))
-}
-
-test "an -o that can't work is refused with no wait, and nothing is created" with scenarios {
-  arguments = each("bar.txt corner.txt", "examples/tree.txt examples/bush.txt --place")
-  (name, problem) = each_hopeless_output()
-  with_tool(() => {
-    write_file("folder/other", "other")
-    scenarios.main_host().edit_disk(disk => {
-      with Fs, Disk, FileInfo, FileControl = edit disk {
-        file_details.make_symlink("folder", "link")
-        file_details.make_symlink("nodir", "broken")
-      }
-    })
-
-    before = disk_contents()
-    expect run_command("{arguments} -o {name}")
-      == CommandResult { exit_code: 3, stderr: "blockbot: couldn't write the SVG: {problem}\n" }
-    expect disk_contents() == before
-  })
-}
-
 // Planning the other eight places takes far longer than a test is given.
 test "--place finds at once that a branching drawing needn't move" with scenarios {
   with_tool(() => {
@@ -692,38 +428,5 @@ test "each act that two moves can do takes two" with scenarios {
       Act 1, left.txt to right.txt: 2 moves in 2 trips.
       Act 2, right.txt to left.txt: 2 moves in 2 trips.
       """)
-  })
-}
-
-test "a drawing that begins with two byte-order marks is read, and isn't replaced" with scenarios {
-  twice = "\u{feff}\u{feff}##\n.#\n"
-  with_tool(() => {
-    write_file("twice.txt", twice)
-    expect run_command("-o twice.txt bar.txt tower.txt")
-      == refusal("the SVG would replace the drawing twice.txt")
-    expect read_file("twice.txt") == twice
-    expect run_command("bar.txt twice.txt -o show.svg") == summarized("Complete: 1 move in 1 trip.")
-  })
-}
-
-test "any number of byte-order marks are ignored, and take up no column" with scenarios {
-  mark = "\u{feff}"
-  with_tool(() => {
-    write_file("thrice.txt", "{mark.repeat(3)}##\r\n.#\r\n")
-    expect run_command("bar.txt thrice.txt -o show.svg")
-      == summarized("Complete: 1 move in 1 trip.")
-
-    write_file("draft", "{mark.repeat(5)}##.#\n")
-    expect run_command("bar.txt hook.txt -o draft")
-      == refusal("the SVG would replace the drawing draft")
-
-    write_file("late.txt", "{mark.repeat(3)} {mark}###\n")
-    expect run_command("late.txt bar.txt")
-      == refusal("late.txt: line 1, column 2: use # for a module, and . or a space for a gap")
-    expect run_command("bar.txt hook.txt -o late.txt") == summarized("Complete: 1 move in 1 trip.")
-
-    write_file("marks.txt", mark.repeat(3))
-    expect run_command("bar.txt marks.txt")
-      == refusal("marks.txt: there are no modules. Draw each one as #")
   })
 }
