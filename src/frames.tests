@@ -1,6 +1,7 @@
 // These tests play the whole animation, and compare each frame with what the plans say it should
 // show. They know a color only by its label in the legend, as the audience does.
 import random
+import ./film { Film }
 import ./grid { Cell }
 import ./helpers { double_spiral, random_shape, show_of, show_through, squares }
 import ./plan { Plan }
@@ -9,7 +10,7 @@ import ./report
 import ./show { Show }
 import ./svg
 import ./timeline
-import ./viewer { Element, Point }
+import ./viewer { Point }
 
 // A place on the grid, which may be halfway between two squares.
 data Spot { twice_x: Int, twice_y: Int }
@@ -34,34 +35,31 @@ data Frame {
   landings: List<Spot> = [],
 }
 
-data Screen { stage: Element, floor: Element, header: Element, labels: Map<Text, Text> }
+data Screen { film: Film, labels: Map<Text, Text> }
 
 fn Screen.new(picture: Str) -> Screen {
-  page = viewer.read(picture)
-  [stage, header, legend] = page.children.filter(it => it.name == "g")[..] else {
-    panic("there should be a stage, a header and a legend")
-  }
-
+  film = Film(picture)
   var labels = Map<Text, Text>()
-  for entry in legend.children.chunks(2) {
+  for entry in film.legend.children.chunks(2) {
     if entry[0].get("href") == "#blockbot-module" {
       labels[entry[0].attributes["fill"]] = entry[1].words
     }
   }
 
-  Screen { stage, floor: stage.children[0], header, labels }
+  Screen { film, labels }
 }
 
 fn Screen.has_on_floor(self, point: Point) -> Bool {
-  0.5 <= point.x - @floor.number("x") <= @floor.number("width") - 0.5
-    and 0.5 <= point.y - @floor.number("y") <= @floor.number("height") - 0.5
+  floor = @film.floor()
+  0.5 <= point.x - floor.number("x") <= floor.number("width") - 0.5
+    and 0.5 <= point.y - floor.number("y") <= floor.number("height") - 0.5
 }
 
 // What's on the screen at a moment, or with none, in a viewer that can't animate.
 fn Screen.frame(self, moment: F64?) -> Frame {
   var frame = Frame {}
-  @header.each_shown(moment, caption => frame.captions.push(caption.words))
-  @stage.each_shown(moment, thing => {
+  @film.header.each_shown(moment, caption => frame.captions.push(caption.words))
+  @film.stage.each_shown(moment, thing => {
     if thing.get("points") is some(points) {
       frame.trails.push(points.split(' ').map(it => nearest_spot(viewer.read_point(it))))
     } else if thing.name == "use" {
@@ -79,12 +77,12 @@ fn Screen.frame(self, moment: F64?) -> Frame {
         "#blockbot-unfilled" => frame.crosses.add(place)
         "#blockbot-landing" => frame.landings.push(place)
         else => {
-          expect thing.attributes["href"] == "#blockbot-row-{@floor.attributes["width"]}"
+          expect thing.attributes["href"] == "#blockbot-row-{@film.floor().attributes["width"]}"
           expect frame.goals.is_empty() and frame.modules.is_empty()  // The floor is behind them.
         }
       }
     } else {
-      expect thing == @floor
+      expect thing == @film.floor()
     }
   })
 

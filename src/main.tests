@@ -2,9 +2,9 @@
 import codec
 import sha256
 import server/scenarios { CommandResult, read_file, run_command, write_file }
+import ./film { Film }
 import ./helpers { example_shape, example_text, examples, show_of }
 import ./planner
-import ./viewer
 
 const readme: Str = embed "../README.md"
 
@@ -71,7 +71,7 @@ test "the README's first example is completed, and its SVG replaces an older one
 
 test "--seconds sets the time between the opening and closing pauses" with scenarios {
   with_tool(() => {
-    expect run_command("bar.txt corner.txt --seconds 20").stdout.contains("dur='24.000s'")
+    expect Film(run_command("bar.txt corner.txt --seconds 20").stdout).seconds() == 24.0
     expect run_command("bar.txt corner.txt --seconds 0").exit_code == 2
   })
 }
@@ -84,13 +84,6 @@ test "a length that would swallow the pauses is refused" with scenarios {
   })
 }
 
-fn caption_at(picture: Str, moment: F64) -> Text {
-  var words = ""
-  header = viewer.read(picture).children.filter(it => it.name == "g")[1]
-  header.each_shown(moment, caption => words.add(caption.words))
-  words
-}
-
 type Zeros = Int where 0 <= it <= 16
 
 // Any length up to a day has to be accepted.
@@ -99,7 +92,7 @@ test "every length that's accepted keeps its pauses" (digits: u8, zeros: Zeros) 
   with_tool(() => {
     outcome = run_command("bar.txt corner.txt --seconds {seconds}")
     if outcome.exit_code == 2 and not (1 <= seconds <= 86_400) { return }
-    end = 1.0 + F64(seconds)
+    (film, end) = (Film(outcome.stdout), 1.0 + F64(seconds))
     for (moment, words) in [
       (0.99, "3 modules"),
       (1.01, "Trip 1 of 1"),
@@ -108,7 +101,7 @@ test "every length that's accepted keeps its pauses" (digits: u8, zeros: Zeros) 
       (end + 2.99, "Complete: 2 moves in 1 trip"),
       (end + 3.01, "3 modules"),
     ] {
-      expect caption_at(outcome.stdout, moment) == words
+      expect film.caption_at(moment) == words
     }
   })
 }
@@ -164,8 +157,8 @@ test "several targets are built in turn, and one may come twice" with scenarios 
       Act 3, hook.txt to tower.txt: 3 moves in 2 trips.
       """)
 
-    picture = run_command("bar.txt hook.txt hook.txt tower.txt --seconds 1").stdout
-    expect [0.5, 1.01, 2.0, 4.0, 5.99, 6.01, 9.01].map(moment => caption_at(picture, moment)) == [
+    film = Film(run_command("bar.txt hook.txt hook.txt tower.txt --seconds 1").stdout)
+    expect [0.5, 1.01, 2.0, 4.0, 5.99, 6.01, 9.01].map(moment => film.caption_at(moment)) == [
       "3 modules",
       "Act 1 of 3, trip 1 of 1",
       "Act 1 of 3 done",
@@ -229,7 +222,7 @@ test "--place gives even one act a line, but leaves its captions plain" with sce
       Act 1, flat.txt to up.txt shifted by (0, -1): 1 move in 1 trip.
       """)
 
-    expect caption_at(run_command("flat.txt up.txt --place").stdout, 1.01) == "Trip 1 of 1"
+    expect Film(run_command("flat.txt up.txt --place").stdout).caption_at(1.01) == "Trip 1 of 1"
     expect run_command("flat.txt flat.txt --place").stderr.contains(" shifted by (0, 0): 0 moves")
   })
 }
@@ -260,9 +253,7 @@ test "the README's show is what's printed, and it ends where it began" with scen
     arguments =
       "examples/heart.txt examples/robot.txt examples/cottage.txt --place --loop -o out/show.svg"
     expect run_command(arguments) == CommandResult { stderr: readme_output(arguments) }
-    page = viewer.read(read_file("out/show.svg") else panic("nothing was saved"))
-    stage = page.children.filter(it => it.name == "g")[0]
-    modules = stage.children.filter(it => it.get("href") == "#blockbot-module")
+    modules = Film(read_file("out/show.svg") else panic("nothing was saved")).modules()
     expect modules.size == 74
       and modules.map(it => it.get("transform", 0.0) else "").sorted()
         == modules.map(it => it.get("transform") else "").sorted()

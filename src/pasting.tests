@@ -34,11 +34,7 @@ fn film_parts(recipe: Recipe) -> List<Element> {
     show_through([start, target], show.Settings { loops: recipe.loops })
   }
 
-  parts(viewer.read(svg.render(played, none)))
-}
-
-fn parts(element: Element) -> List<Element> {
-  [element] + element.children.flat_map(child => parts(child))
+  viewer.read(svg.render(played, none)).parts()
 }
 
 test "no part of a film can show through a hidden slide, or restyle the page" (recipe: Recipe) {
@@ -60,10 +56,14 @@ test "an id is never the page's, and means the same in every film" (first: Recip
 }
 
 test "a film draws only what it defines itself" (recipe: Recipe) {
-  film = film_parts(recipe)
-  ids = film.filter_map(part => part.get("id").map(id => "#{id}"))
-  for part in film {
-    if part.get("href") is some(reference) { expect ids.count(id => id == reference) == 1 }
+  parts = film_parts(recipe)
+  definitions = parts.filter(part => part.name == "defs").flat_map(part => part.children)
+  for part in parts {
+    if part.get("href") is some(reference) {
+      named = parts.filter(it => it.get("id") is some(id) and reference == "#{id}")
+      expect named.size == 1 and definitions.has(named[0])
+    }
+
     expect not part.attributes.any((_, value) => value.contains("url("))
   }
 }

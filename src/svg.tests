@@ -1,5 +1,6 @@
-// These tests read the motion back from the SVG's text, and watch it as an audience would.
+// These tests read the motion back from the SVG, and watch it as an audience would.
 import random
+import ./film
 import ./helpers { cell, double_spiral, random_shape, show_of, show_through, squares }
 import ./planner
 import ./viewer { Point }
@@ -14,31 +15,26 @@ data Motion {
 }
 
 fn picture_of(plan: Plan) -> Text { render(show_of([plan]), none) }
+fn film_of(plan: Plan) -> film.Film { film.Film(picture_of(plan)) }
 
-fn between(text: Str, before: Str, after: Str) -> Str {
-  rest = text.cut_text(before).1 else panic("there's no {before}")
-  rest.cut_text(after).0
-}
-
-fn read_point(text: Str) -> Cell {
-  [x, y] = text.split(',').filter_map(part => part.to_int())[..] else panic("not a point")
-  cell(x, y)
+fn square_at(point: Point) -> Cell {
+  square = cell(point.x.to_int() else panic("no x"), point.y.to_int() else panic("no y"))
+  expect point == Point { x: F64(square.x), y: F64(square.y) }
+  square
 }
 
 fn read_motion(picture: Str) -> Motion {
   var motion = Motion {}
-  for module, line in picture.lines()
-      .filter(it => it.starts_with("<use href='#blockbot-module' transform")) {
-    still = read_point(between(line, "translate(", ")"))
+  for module, element in film.Film(picture).modules() {
+    still = square_at(element.position())
     motion.stills.push(still)
-    if not line.contains("<animateTransform") {
+    glide = element.animations.last_where(it => it.attribute == "transform") else {
       motion.homes.push(still)
       continue
     }
 
-    places = between(line, "values='", "'").split(';').map(it => read_point(it))
-    times = between(line, "keyTimes='", "'").split(';').filter_map(it => it.to_float())
-    expect times.size == places.size and times.first() == 0.0 and times.last() == 1.0
+    // The viewer has checked that there's a time for each place, from 0 to 1.
+    (places, times) = (glide.values.map(it => square_at(viewer.read_point(it))), glide.times)
     motion.homes.push(places[0])
     for i in 1..places.size {
       expect times[i - 1] < times[i]
@@ -124,8 +120,8 @@ test "a long plan keeps the rules at any speed" {
 test "a plan with no moves is still drawn" { check_animation([squares("##"), squares("##")], 5.0) }
 
 test "only a complete plan repeats" {
-  expect picture_of(planner.make(squares("##"), squares("#/#"))).contains("indefinite")
-  expect not picture_of(planner.make(squares("#"), squares(".#"))).contains("indefinite")
+  expect film_of(planner.make(squares("##"), squares("#/#"))).animations().all(it => it.repeats)
+  expect not film_of(planner.make(squares("#"), squares(".#"))).animations().any(it => it.repeats)
 }
 
 test "the title and the last caption give the outcome, in its color" {
@@ -134,36 +130,30 @@ test "the title and the last caption give the outcome, in its color" {
     (".##", "Stuck after 0 moves in 0 trips, with 1 square unfilled", Status.stranded),
   )
 
-  picture = picture_of(Plan(squares("##"), squares(target)))
-  expect between(picture, "<title>", "</title>") == words
-  expect picture.contains("fill='{status.color}'>{words}</text>")
+  shown = film_of(Plan(squares("##"), squares(target)))
+  expect shown.title() == words
+  expect shown.header.parts().any(it => it.words == words and it.get("fill") == status.color)
 }
 
 test "each trip has a trail and a caption" {
-  picture = picture_of(planner.make(squares("###"), squares("#/#/#")))
-  expect picture.count("<polyline ") == 2
-  expect picture.contains(">Trip 1 of 2<") and picture.contains(">Trip 2 of 2<")
-  expect not picture.contains("href='#blockbot-unfilled'") and not picture.contains("stranded")
+  parts = film_of(planner.make(squares("###"), squares("#/#/#"))).page.parts()
+  expect parts.count(it => it.name == "polyline") == 2
+  expect parts.any(it => it.words == "Trip 1 of 2") and parts.any(it => it.words == "Trip 2 of 2")
+  expect not parts.any(
+    it => it.get("href") == "#blockbot-unfilled" or it.words.contains("stranded")
+  )
 }
 
 test "a stuck plan ends with its stranded modules and unfilled squares marked" {
-  picture = picture_of(Plan(squares("##"), squares(".##")))
-  expect picture.contains("translate(0,0)' fill='{Status.stranded.color}'")
-  expect picture.contains("translate(1,0)' fill='{Status.placed.color}'")
-  expect picture.count("<use href='#blockbot-unfilled' x=") == 1
-  expect picture.contains("<use href='#blockbot-unfilled' x='2' y='0'/>")
+  shown = film_of(Plan(squares("##"), squares(".##")))
+  expect shown.modules().map(it => (square_at(it.position()), it.attributes["fill"]))
+    == [(cell(0, 0), Text(Status.stranded.color)), (cell(1, 0), Text(Status.placed.color))]
+  expect shown.on_stage("blockbot-unfilled").map(it => square_at(it.position())) == [cell(2, 0)]
 }
 
-test "a module fits in its square, and all that's used is defined" {
-  picture = picture_of(Plan(squares("##"), squares(".##")))
-  page = viewer.read(picture)
-  groups = page.children + page.children.flat_map(it => it.children)
-  shapes = groups.filter(it => it.name == "defs").flat_map(it => it.children)
-  for reference in picture.split_text("href='#").list()[1..] {
-    expect shapes.count(shape => shape.get("id") == reference.cut('\'').0) == 1
-  }
-
-  body = shapes.filter(shape => shape.get("id") == "blockbot-module")[0].children[0]
+test "a module fits in its square" {
+  parts = film_of(Plan(squares("##"), squares(".##"))).page.parts()
+  body = parts.filter(it => it.get("id") == "blockbot-module")[0].children[0]
   for (edge, length) in [("x", "width"), ("y", "height")] {
     expect 0.9 <= body.number(length) <= 1.0 and body.number(edge) == -body.number(length) / 2.0
   }
@@ -171,38 +161,37 @@ test "a module fits in its square, and all that's used is defined" {
 
 test "the whole floor is on the page, between the caption and the legend" {
   shape = squares(each("#", "////.....##", "#".repeat(200), "#/".repeat(200)))
-  page = viewer.read(picture_of(Plan(shape, shape)))
-  [stage, header, key] = page.children.filter(it => it.name == "g")[..] else panic("no stage")
-  (x, y) = (stage.children[0].number("x"), stage.children[0].number("y"))
-  (width, height) = (stage.children[0].number("width"), stage.children[0].number("height"))
-  top_left = stage.placement().apply(Point { x, y })
-  bottom_right = stage.placement().apply(Point { x: x + width, y: y + height })
-  page_end = viewer.read_point(page.attributes["viewBox"].trim_prefix("0 0 "))
+  shown = film_of(Plan(shape, shape))
+  (x, y) = (shown.floor().number("x"), shown.floor().number("y"))
+  (width, height) = (shown.floor().number("width"), shown.floor().number("height"))
+  top_left = shown.stage.placement().apply(Point { x, y })
+  bottom_right = shown.stage.placement().apply(Point { x: x + width, y: y + height })
+  page_end = viewer.read_point(shown.page.attributes["viewBox"].trim_prefix("0 0 "))
   expect 0.0 <= top_left.x < bottom_right.x <= page_end.x
 
   // The caption's letters are 26 pixels high, and the legend's squares are 20.
-  expect 13.0 <= header.placement().y <= top_left.y - 13.0
-  expect bottom_right.y + 10.0 <= key.placement().y <= page_end.y - 10.0
+  expect 13.0 <= shown.header.placement().y <= top_left.y - 13.0
+  expect bottom_right.y + 10.0 <= shown.legend.placement().y <= page_end.y - 10.0
 }
 
 test "the floor has a tile on each square, unless they'd be too small to see" {
   (width, height, is_tiled) = each((1, 1, true), (5, 3, true), (448, 2, true), (449, 2, false))
   shape = squares("//" + "...{"#".repeat(width)}/".repeat(height))
-  stage = viewer.read(picture_of(Plan(shape, shape))).children.filter(it => it.name == "g")[0]
-  rows = stage.children.filter(it => it.get("href") == "#blockbot-row-{width}")
-  expect stage.children[0].attributes["fill"] == if is_tiled { "none" } else { floor_color }
+  shown = film_of(Plan(shape, shape))
+  rows = shown.on_stage("blockbot-row-{width}")
+  expect shown.floor().attributes["fill"] == if is_tiled { "none" } else { floor_color }
   if is_tiled {
     expect rows.map(row => row.position())
       == List.filled_by(height, i => Point { x: 3.0, y: F64(2 + i) })
-    expect stage.children[1].children[0].attributes["d"].count("z") == width
+    row = shown.stage.parts().filter(it => it.get("id") == "blockbot-row-{width}")[0]
+    expect row.attributes["d"].count("z") == width
   } else {
     expect rows.is_empty()
   }
 }
 
 fn default_seconds(shapes: [Str]) -> F64 {
-  picture = render(show_through(shapes.map(shape => squares(shape))), none)
-  between(picture, "dur='", "s'").to_float() else panic("not a duration")
+  film.Film(render(show_through(shapes.map(shape => squares(shape))), none)).seconds()
 }
 
 test "unless a length is asked for, a short plan is brisk and a long one takes a minute" {
@@ -220,5 +209,5 @@ test "a show may take a minute for each act, however its moves are shared among 
 test "an act that's never played adds no time" {
   (here, far) = (squares("##"), squares(".".repeat(400) + "##"))
   stuck = show_of([planner.make(here, far), Plan(far, here)], unplayed: 3)
-  expect between(render(stuck, none), "dur='", "s'") == "126.000"
+  expect film.Film(render(stuck, none)).seconds() == 126.0
 }

@@ -1,5 +1,5 @@
 // Plays an SVG as a browser would, so that tests can ask what the audience sees at any moment. It
-// shares no code with svg.stet, and knows only the parts of SVG that it uses.
+// shares no code with what draws a film, and knows only the parts of SVG that a film uses.
 
 pub data Point { x: F64, y: F64 }
 
@@ -142,6 +142,9 @@ pub fn Element.placement(self, moment: F64? = none) -> Placement {
 pub fn Element.position(self, moment: F64? = none) -> Point {
   @placement(moment).apply(Point { x: @number("x"), y: @number("y") })
 }
+
+// The element and everything in it, whether or not it's showing.
+pub fn Element.parts(self) -> List<Element> { [self] + @children.flat_map(child => child.parts()) }
 
 // Visits the visible things in a group, from back to front.
 pub fn Element.each_shown(self, moment: F64?, visit: fn(Element)) {
