@@ -1,5 +1,5 @@
 // How drawings are read, and which are refused.
-import server/scenarios { read_file, run_command, write_file }
+import server/scenarios { run_command, write_file }
 import ../main { refusal, summarized, with_tool }
 import ./sketches { ByteOrderMarks, Sketch }
 
@@ -41,32 +41,18 @@ test "a drawing is checked even if the show would be stuck before it" with scena
   })
 }
 
-test "a drawing that begins with two byte-order marks is read, and isn't replaced" with scenarios {
-  twice = "\u{feff}\u{feff}##\n.#\n"
-  with_tool(() => {
-    write_file("twice.txt", twice)
-    expect run_command("-o twice.txt bar.txt tower.txt")
-      == refusal("the SVG would replace the drawing twice.txt")
-    expect read_file("twice.txt") == twice
-    expect run_command("bar.txt twice.txt -o show.svg") == summarized("Complete: 1 move in 1 trip.")
-  })
-}
-
 test "any number of byte-order marks are ignored, and take up no column" with scenarios {
   mark = "\u{feff}"
   with_tool(() => {
-    write_file("thrice.txt", "{mark.repeat(3)}##\r\n.#\r\n")
-    expect run_command("bar.txt thrice.txt -o show.svg")
-      == summarized("Complete: 1 move in 1 trip.")
-
-    write_file("draft", "{mark.repeat(5)}##.#\n")
-    expect run_command("bar.txt hook.txt -o draft")
-      == refusal("the SVG would replace the drawing draft")
+    for contents in ["{mark.repeat(2)}##\n.#\n", "{mark.repeat(3)}##\r\n.#\r\n"] {
+      write_file("marked.txt", contents)
+      expect run_command("bar.txt marked.txt -o show.svg")
+        == summarized("Complete: 1 move in 1 trip.")
+    }
 
     write_file("late.txt", "{mark.repeat(3)} {mark}###\n")
     expect run_command("late.txt bar.txt")
       == refusal("late.txt: line 1, column 2: use # for a module, and . or a space for a gap")
-    expect run_command("bar.txt hook.txt -o late.txt") == summarized("Complete: 1 move in 1 trip.")
 
     write_file("marks.txt", mark.repeat(3))
     expect run_command("bar.txt marks.txt")

@@ -4,6 +4,10 @@ import server/scenarios { CommandResult, read_file, read_file_bytes, run_command
 import ../main { refusal, summarized, with_tool }
 import ./sketches { ByteOrderMarks, Sketch }
 
+fn disk_contents() -> (Map<Text, List<u8>>, Map<Text, Bool>) {
+  scenarios.main_host().edit_disk(disk => (disk.files, disk.folders))
+}
+
 test "a complete plan is printed or saved, and exits with 0" with scenarios {
   with_tool(() => {
     summary = "Complete: 2 moves in 1 trip.\n"
@@ -14,9 +18,14 @@ test "a complete plan is printed or saved, and exits with 0" with scenarios {
   })
 }
 
-test "an older SVG is replaced, though it has a #" with scenarios {
+test "a file that isn't a drawing is replaced, though it has a #" with scenarios {
+  contents = each(
+    "<svg xmlns='http://www.w3.org/2000/svg'><rect fill='#111827'/></svg>\n",
+    "\u{feff}\u{feff}\u{feff} \u{feff}###\n",
+  )
+
   with_tool(() => {
-    write_file("old.svg", "<svg xmlns='http://www.w3.org/2000/svg'><rect fill='#111827'/></svg>\n")
+    write_file("old.svg", contents)
     expect run_command("hook.txt tower.txt -o old.svg")
       == summarized("Complete: 3 moves in 2 trips.")
     expect read_file("old.svg") == run_command("hook.txt tower.txt").stdout
@@ -42,37 +51,33 @@ test "a kill, a power cut or a failing disk leaves the old SVG or the whole new 
   })
 }
 
-test "a drawing is never replaced by the SVG" with scenarios {
-  with_tool(() => {
-    expect run_command("bar.txt corner.txt -o ./corner.txt")
-      == refusal("the SVG would replace the drawing corner.txt")
-    expect read_file("corner.txt") == "##\n#.\n"
-    expect run_command("bar.txt corner.txt -o ./bar.txt")
-      == refusal("the SVG would replace the drawing bar.txt")
-    expect read_file("bar.txt") == "###\n"
-  })
-}
+test "one of the show's drawings is refused as it's read, under the show's name" with scenarios {
+  (arguments, name) = each(
+    ("bar.txt corner.txt", "bar.txt"),
+    ("bar.txt hook.txt", "hook.txt"),
+    ("bar.txt hook.txt tower.txt", "bar.txt"),
+    ("bar.txt hook.txt tower.txt", "hook.txt"),
+    ("bar.txt hook.txt tower.txt", "tower.txt"),
+    ("bar.txt hook.txt missing", "hook.txt"),
+    ("bar.txt hook.txt block.txt", "hook.txt"),
+  )
 
-test "the SVG replaces none of a show's drawings" with scenarios {
   with_tool(() => {
-    name = each("bar.txt", "hook.txt", "tower.txt")
-    before = read_file(name)
-    expect run_command("bar.txt hook.txt tower.txt -o {name}")
+    before = disk_contents()
+    expect run_command("{arguments} -o {each("", "./")}{name}")
       == refusal("the SVG would replace the drawing {name}")
-    expect read_file(name) == before
+    expect disk_contents() == before
   })
 }
 
-test "an -o that's one of the show's drawings is refused as it's read, under the show's name"
-    with scenarios {
-  with_tool(() => {
-    expect run_command("bar.txt hook.txt{each("", " missing", " block.txt")} -o ./hook.txt")
-      == refusal("the SVG would replace the drawing hook.txt")
-  })
-}
+test "a drawing outside the show is refused under the name that -o gives it" with scenarios {
+  (name, contents) = each(
+    ("tower.txt", "#\n#\n#\n"),
+    ("./draft", "\u{feff}##. #\r\n\r\n.#\r\n"),
+    ("twice.txt", "\u{feff}\u{feff}##\n.#\n"),
+    ("draft", "\u{feff}\u{feff}\u{feff}\u{feff}\u{feff}##.#\n"),
+  )
 
-test "a drawing that isn't in the show isn't replaced either" with scenarios {
-  (name, contents) = each(("tower.txt", "#\n#\n#\n"), ("./draft", "\u{feff}##. #\r\n\r\n.#\r\n"))
   with_tool(() => {
     write_file(name, contents)
     expect run_command("-o {name} bar.txt hook.txt")
@@ -106,29 +111,6 @@ test "a file is kept if it's a drawing, and replaced if it isn't" (
   })
 }
 
-test "an SVG that can't be saved exits with 3" with scenarios {
-  with_tool(() => {
-    expect run_command("bar.txt corner.txt -o missing/plan.svg").exit_code == 3
-
-    // Even a stuck plan doesn't exit with 1, or print its summary.
-    expect run_command("dot.txt distant.txt -o missing/plan.svg") == CommandResult {
-      exit_code: 3,
-      stderr: "blockbot: couldn't write the SVG: missing/plan.svg: no such file or folder\n",
-    }
-  })
-}
-
-// Placing the bush by the tree takes far longer than a test is given.
-test "a missing folder is reported before the planning" with scenarios {
-  with_tool(() => {
-    expect run_command("examples/tree.txt examples/bush.txt --place -o nodir/x.svg")
-      == CommandResult {
-        exit_code: 3,
-        stderr: "blockbot: couldn't write the SVG: nodir/x.svg: no such file or folder\n",
-      }
-  })
-}
-
 // Each -o that names a folder or lies in a missing one, with what a save says of it.
 fn each_hopeless_output() -> (Str, Str) {
   each(
@@ -145,12 +127,13 @@ fn each_hopeless_output() -> (Str, Str) {
   )
 }
 
-fn disk_contents() -> (Map<Text, List<u8>>, Map<Text, Bool>) {
-  scenarios.main_host().edit_disk(disk => (disk.files, disk.folders))
-}
-
 test "an -o that can't work is refused with no wait, and nothing is created" with scenarios {
-  arguments = each("bar.txt corner.txt", "examples/tree.txt examples/bush.txt --place")
+  arguments = each(
+    "bar.txt corner.txt",
+    "dot.txt distant.txt",  // Even a stuck show doesn't exit with 1, or print its summary.
+    "examples/tree.txt examples/bush.txt --place",  // This takes far longer than a test is given.
+  )
+
   (name, problem) = each_hopeless_output()
   with_tool(() => {
     write_file("folder/other", "other")
