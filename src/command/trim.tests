@@ -42,6 +42,27 @@ test "trimmed shapes are placed and looped, and a name that's given twice has on
   })
 }
 
+test "a drawing has a line for each way that its name is spelled" with scenarios {
+  with_tool(() => {
+    expect run_command("long.txt middle.txt ./long.txt --trim -o show.svg") == summarized("""
+      Complete: 0 moves in 0 trips.
+      Act 1, long.txt to middle.txt: 0 moves in 0 trips.
+      Act 2, middle.txt to ./long.txt: 0 moves in 0 trips.
+      Trimmed 2 modules from long.txt.
+      Trimmed 2 modules from ./long.txt.
+      """)
+  })
+}
+
+test "the summary doesn't mention a module that was passed over" with scenarios {
+  with_tool(() => {
+    write_file("arch.txt", "#####\n#...#\n##.##\n")
+    write_file("cut.txt", "#####\n#...#\n##\n")
+    expect run_command("arch.txt cut.txt --trim -o show.svg")
+      == summarized("Complete: 0 moves in 0 trips.\nTrimmed 2 modules from arch.txt.")
+  })
+}
+
 test "the film is that of drawings that were erased by hand, and left in one piece" with scenarios {
   with_tool(() => {
     options = each("", " --loop", " --place --loop")
@@ -96,6 +117,10 @@ test "drawings are checked as they're drawn, and only --trim lets sizes differ" 
     write_file("stray.txt", "###..#\n")
     expect run_command("bar.txt stray.txt --trim") == refusal(
       "stray.txt: the module at line 1, column 6 isn't joined edge to edge with the one at line 1, column 1"
+    )
+    write_file("apart.txt", "###\n...#\n")
+    expect run_command("bar.txt apart.txt --trim") == refusal(
+      "apart.txt: the module at line 2, column 4 isn't joined edge to edge with the one at line 1, column 1"
     )
   })
 }
