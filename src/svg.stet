@@ -13,6 +13,7 @@ import ./plan { Plan }
 import ./report
 import ./show { Show }
 import ./timeline { Leg, Scene }
+import ./svg/clock { Cue, FilmClock, Key }
 
 // Sizes in pixels.
 const page_width = 960
@@ -24,15 +25,6 @@ const max_stage_height = 520.0
 const max_square_size = 64.0
 const min_tile_size = 2.0
 
-// How long the first shape is held, each one between two acts, and the last.
-const opening_seconds = 1.0
-const hold_seconds = 2.0
-const closing_seconds = 3.0
-
-// Unless a length is asked for, a short show plays at this pace, and a long one is sped up to fit.
-const ticks_per_second = 12.0
-const max_default_seconds_per_act = 60.0
-
 const moving_color = "#ffffff"
 const text_color = "#cbd5e1"
 const floor_color = "#1a2335"
@@ -41,97 +33,6 @@ table Status | color: Str | label: Str {
   waiting    | "#f6ae3d"  | "out of place"
   placed     | "#36c9b0"  | "in place"
   stranded   | "#ff5d6c"  | "stranded"
-}
-
-// A time in the film. Both count from 0, and an act begins when the hold before it ends.
-data Cue { act: Int, tick: Int = 0 }
-
-// Every animation runs for the whole film, and gives its times as fractions of that.
-data Film {
-  ticks: Int,               // of all the acts together
-  ticks_before: List<Int>,  // each act
-  seconds: F64,             // how long all the ticks take
-  repeats: Bool,
-}
-
-fn Film.new(scenes: [Scene], seconds: F64?, repeats: Bool) -> Film {
-  var ticks = 0, ticks_before = List<Int>()
-  for scene in scenes {
-    ticks_before.push(ticks)
-    ticks += scene.ticks()
-  }
-
-  natural = min(F64(ticks) / ticks_per_second, max_default_seconds_per_act * F64(scenes.size))
-  Film {
-    ticks,
-    ticks_before,
-    seconds: if ticks == 0 { 0.0 } else { seconds else natural },
-    repeats,
-  }
-}
-
-fn Film.last_act(self) -> Int { @ticks_before.size - 1 }
-
-// When the closing pause begins.
-fn Film.end(self) -> Cue {
-  Cue { act: @last_act(), tick: @ticks - @ticks_before[@last_act()] }
-}
-
-fn Film.held_seconds(self) -> F64 { hold_seconds * F64(@last_act()) }
-
-fn Film.total_seconds(self) -> F64 {
-  opening_seconds + @seconds + @held_seconds() + closing_seconds
-}
-
-fn Film.key_time(self, cue: Cue) -> Text {
-  tick = @ticks_before[cue.act] + cue.tick
-  moving = if tick == 0 { 0.0 } else { @seconds * F64(tick) / F64(@ticks) }
-  elapsed = moving + hold_seconds * F64(cue.act)
-
-  // The digits grow with the show's length in ticks, counting the holds, and in seconds, so that
-  // rounding never merges two ticks or shortens a pause.
-  length = if @ticks == 0 { 0.0 } else { F64(@ticks) * (1.0 + @held_seconds() / @seconds) }
-  digits = max(length, @total_seconds()).to_fixed(0).size + 3
-  ((opening_seconds + elapsed) / @total_seconds()).to_fixed(digits)
-}
-
-// The value that an attribute has at a cue.
-data Key { cue: Cue, value: Text }
-
-fn Film.timing(self, values: [Text], times: [Text]) -> Text {
-  repeat_count = if @repeats { "indefinite" } else { "1" }
-  "values='{values.join(";")}' keyTimes='{times.join(";")}' "
-    + "dur='{@total_seconds().to_fixed(3)}s' repeatCount='{repeat_count}'"
-}
-
-// Moves evenly from each key's position to the next.
-fn Film.glide(self, keys: [Key]) -> Text {
-  values = keys.map(key => key.value)
-  timing = @timing(
-    values.first_items(1) + values + values.last_items(1),
-    [Text("0")] + keys.map(key => @key_time(key.cue)) + [Text("1")],
-  )
-
-  "<animateTransform attributeName='transform' type='translate' {timing}/>"
-}
-
-// Switches an attribute from its first value to each key's in turn.
-fn Film.switch(self, attribute: Str, first: Text, keys: [Key]) -> Text {
-  timing =
-    @timing([first] + keys.map(key => key.value), [Text("0")] + keys.map(key => @key_time(key.cue)))
-
-  "<animate attributeName='{attribute}' calcMode='discrete' {timing}/>"
-}
-
-// Shows the content between two cues. Without one, it shows from the beginning or until the end.
-// It uses `display`, since a thing whose `visibility` is on shows even in a slide that's hidden.
-fn Film.show(self, content: Str, from: Cue? = none, until: Cue? = none) -> Text {
-  var keys = List<Key>()
-  if from is some(cue) { keys.push(Key { cue, value: "inline" }) }
-  if until is some(cue) { keys.push(Key { cue, value: "none" }) }
-  at_start = if from is none { "inline" } else { "none" }
-  at_end = if until is none { "inline" } else { "none" }
-  "<g display='{at_end}'>{@switch("display", at_start, keys)}{content}</g>"
 }
 
 // Where the grid is on the page.
@@ -235,18 +136,18 @@ fn Track.follow(edit self, plan: Plan, act: Int, leg: Leg) {
 }
 
 // A module, with all of its trips.
-fn module(played: Show, film: Film, track: Track) -> Text {
+fn module(played: Show, clock: FilmClock, track: Track) -> Text {
   var colors = copy track.colors, color = Status.placed.color
   if not played.ending().target.has(track.end) {
     color = Status.stranded.color
-    colors.push(Key { cue: film.end(), value: color })
+    colors.push(Key { cue: clock.end(), value: color })
   }
 
-  glide = if track.places.is_empty() { "" } else { film.glide(track.places) }
+  glide = if track.places.is_empty() { "" } else { clock.glide(track.places) }
   recolor = if colors.is_empty() {
     ""
   } else {
-    film.switch("fill", resting_status(played.acts[0].plan, track.home).color, colors)
+    clock.switch("fill", resting_status(played.acts[0].plan, track.home).color, colors)
   }
 
   "<use href='#blockbot-module' transform='translate({point(track.end)})' fill='{color}'>{glide}{recolor}</use>"
@@ -256,65 +157,67 @@ const trail_look = "fill='none' stroke='#ffffff' stroke-opacity='0.55' stroke-wi
   + "stroke-linecap='round' stroke-dasharray='0 0.333'"
 
 // The way that a module is about to go, and where it will land.
-fn trail(film: Film, act: Int, leg: Leg) -> Text {
+fn trail(clock: FilmClock, act: Int, leg: Leg) -> Text {
   points = leg.waypoints.map(waypoint => point(waypoint.cell)).join(" ")
   content = "<polyline points='{points}' {trail_look}/>{stamp("landing", leg.last().cell)}"
-  film.show(content, Cue { act, tick: leg.first().tick }, Cue { act, tick: leg.last().tick })
+  clock.display(content, Cue { act, tick: leg.first().tick }, Cue { act, tick: leg.last().tick })
 }
 
 fn stamp(id: Str, cell: Cell) -> Text { "<use href='#blockbot-{id}' x='{cell.x}' y='{cell.y}'/>" }
 
 // An act's target, which stays until the next act begins.
-fn outline(film: Film, act: Int, target: Set<Cell>) -> Text {
+fn outline(clock: FilmClock, act: Int, target: Set<Cell>) -> Text {
   goals = target.map(cell => stamp("goal", cell)).join("\n")
-  if film.last_act() == 0 { return goals }
-  film.show(
+  if clock.last_act() == 0 { return goals }
+  clock.display(
     goals,
     from: if act > 0 { Cue { act } } else { none },
-    until: if act < film.last_act() { Cue { act: act + 1 } } else { none },
+    until: if act < clock.last_act() { Cue { act: act + 1 } } else { none },
   )
 }
 
 // All that's on the stage, from back to front.
-fn layers(played: Show, film: Film, scenes: [Scene]) -> Text {
+fn layers(played: Show, clock: FilmClock, scenes: [Scene]) -> Text {
   var parts = List<Text>()
   for act, scene in scenes {
-    parts.push(outline(film, act, played.acts[act].plan.target))
-    parts.append(scene.legs.map(leg => trail(film, act, leg)))
+    parts.push(outline(clock, act, played.acts[act].plan.target))
+    parts.append(scene.legs.map(leg => trail(clock, act, leg)))
   }
 
-  parts.append(tracks(played, scenes).map(track => module(played, film, track)))
+  parts.append(tracks(played, scenes).map(track => module(played, clock, track)))
 
   if not played.is_complete() {
     stuck = played.ending()
     crosses = stuck.target.difference(stuck.occupied).map(cell => stamp("unfilled", cell))
-    parts.push(film.show(crosses.join(""), film.end()))
+    parts.push(clock.display(crosses.join(""), clock.end()))
   }
 
   parts.join("\n")
 }
 
 // The title, which counts the acts and their trips, and then says how the show turned out.
-fn captions(played: Show, film: Film, scenes: [Scene]) -> Text {
+fn captions(played: Show, clock: FilmClock, scenes: [Scene]) -> Text {
   opening = caption(scenes[0].homes.size.with_noun("module", "modules"), text_color)
-  var parts: List<Text> = [film.show(opening, until: Cue { act: 0 })]
+  var parts: List<Text> = [clock.display(opening, until: Cue { act: 0 })]
   for act, scene in scenes {
     heading = "Act {act + 1} of {played.length}"
     trip = if played.length == 1 { "Trip" } else { "{heading}, trip" }
     for i, leg in scene.legs {
       words = caption("{trip} {i + 1} of {scene.legs.size}", text_color)
       until = scene.legs.get(i + 1).map(next => next.first().tick) else scene.ticks()
-      parts.push(film.show(words, Cue { act, tick: leg.first().tick }, Cue { act, tick: until }))
+      parts.push(
+        clock.display(words, Cue { act, tick: leg.first().tick }, Cue { act, tick: until })
+      )
     }
 
-    if act < film.last_act() {
+    if act < clock.last_act() {
       words = caption("{heading} done", text_color)
-      parts.push(film.show(words, Cue { act, tick: scene.ticks() }, Cue { act: act + 1 }))
+      parts.push(clock.display(words, Cue { act, tick: scene.ticks() }, Cue { act: act + 1 }))
     }
   }
 
   outcome = if played.is_complete() { Status.placed } else { Status.stranded }
-  parts.push(film.show(caption(report.headline(played), outcome.color), film.end()))
+  parts.push(clock.display(caption(report.headline(played), outcome.color), clock.end()))
   parts.join("\n")
 }
 
@@ -349,7 +252,7 @@ fn legend(played: Show) -> Text {
 // The animation of a complete show repeats. That of a stuck show stops where it got stuck.
 pub fn render(played: Show, seconds: F64?) -> Text {
   scenes = timeline.scenes(played)
-  film = Film(scenes, seconds, repeats: played.is_complete())
+  clock = FilmClock(scenes, seconds, repeats: played.is_complete())
   stage = Stage(played, scenes)
   height = (F64(header_height + footer_height) + stage.height()).ceil()
   """
@@ -357,9 +260,9 @@ pub fn render(played: Show, seconds: F64?) -> Text {
     <title>{report.headline(played)}</title>
     {definitions}
     <rect width='{page_width}' height='{height}' fill='#111827'/>
-    {stage.frame(layers(played, film, scenes))}
+    {stage.frame(layers(played, clock, scenes))}
     <g transform='translate({page_width / 2} {header_height / 2})'>
-    {captions(played, film, scenes)}
+    {captions(played, clock, scenes)}
     </g>
     <g transform='translate({page_width / 2} {height - F64(footer_height / 2)})'>
     {legend(played)}

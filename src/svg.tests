@@ -1,6 +1,6 @@
 // These tests read the motion back from the SVG, and watch it as an audience would.
 import random
-import ./film
+import ./film { Film }
 import ./helpers { cell, double_spiral, random_shape, show_of, show_through, squares }
 import ./planner
 import ./viewer { Point }
@@ -15,7 +15,7 @@ data Motion {
 }
 
 fn picture_of(plan: Plan) -> Text { render(show_of([plan]), none) }
-fn film_of(plan: Plan) -> film.Film { film.Film(picture_of(plan)) }
+fn film_of(plan: Plan) -> Film { Film(picture_of(plan)) }
 
 fn square_at(point: Point) -> Cell {
   square = cell(point.x.to_int() else panic("no x"), point.y.to_int() else panic("no y"))
@@ -25,7 +25,7 @@ fn square_at(point: Point) -> Cell {
 
 fn read_motion(picture: Str) -> Motion {
   var motion = Motion {}
-  for module, element in film.Film(picture).modules() {
+  for module, element in Film(picture).modules() {
     still = square_at(element.position())
     motion.stills.push(still)
     glide = element.animations.last_where(it => it.attribute == "transform") else {
@@ -191,7 +191,7 @@ test "the floor has a tile on each square, unless they'd be too small to see" {
 }
 
 fn default_seconds(shapes: [Str]) -> F64 {
-  film.Film(render(show_through(shapes.map(shape => squares(shape))), none)).seconds()
+  Film(render(show_through(shapes.map(shape => squares(shape))), none)).seconds()
 }
 
 test "unless a length is asked for, a short plan is brisk and a long one takes a minute" {
@@ -209,5 +209,5 @@ test "a show may take a minute for each act, however its moves are shared among 
 test "an act that's never played adds no time" {
   (here, far) = (squares("##"), squares(".".repeat(400) + "##"))
   stuck = show_of([planner.make(here, far), Plan(far, here)], unplayed: 3)
-  expect film.Film(render(stuck, none)).seconds() == 126.0
+  expect Film(render(stuck, none)).seconds() == 126.0
 }
