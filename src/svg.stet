@@ -4,7 +4,7 @@
 // shows how it turned out.
 //
 // A film may be pasted into a page, where styles and ids are shared. So it has no style sheet, and
-// each of its ids begins with "blockbot-" and means the same in every film.
+// takes all of its ids from svg/symbols.stet.
 //
 // This builds Text because Html doesn't allow data in an animation's values. Only numbers and this
 // program's own words go in, so nothing needs escaping.
@@ -12,6 +12,8 @@ import ./grid { Bounds, Cell }
 import ./plan { Plan }
 import ./report
 import ./show { Show }
+import ./svg/colors { Status, text_color }
+import ./svg/symbols { stamp }
 import ./timeline { Leg, Scene }
 import ./svg/clock { Cue, FilmClock, Key }
 
@@ -25,15 +27,7 @@ const max_stage_height = 520.0
 const max_square_size = 64.0
 const min_tile_size = 2.0
 
-const moving_color = "#ffffff"
-const text_color = "#cbd5e1"
 const floor_color = "#1a2335"
-
-table Status | color: Str | label: Str {
-  waiting    | "#f6ae3d"  | "out of place"
-  placed     | "#36c9b0"  | "in place"
-  stranded   | "#ff5d6c"  | "stranded"
-}
 
 // Where the grid is on the page.
 data Stage { bounds: Bounds, square_size: F64 }
@@ -65,14 +59,13 @@ fn Stage.floor(self) -> Text {
   // Tiles that are too small to tell apart blend into one shade, and there could be millions.
   if @square_size < min_tile_size { return "<rect {area} fill='{floor_color}' opacity='0.88'/>" }
 
+  row = symbols.floor_row(width)
   var parts: List<Text> = [
     "<rect {area} fill='none'/>",
-    "<defs><path id='blockbot-row-{width}' d='M-0.39,-0.47{tile.repeat(width)}' fill='{floor_color}'/></defs>",
+    "<defs><path id='{row}' d='M-0.39,-0.47{tile.repeat(width)}' fill='{floor_color}'/></defs>",
   ]
 
-  for y in @bounds.top..=@bounds.bottom {
-    parts.push(stamp("row-{width}", Cell { x: @bounds.left, y }))
-  }
+  for y in @bounds.top..=@bounds.bottom { parts.push(stamp(row, Cell { x: @bounds.left, y })) }
 
   parts.join("\n")
 }
@@ -128,7 +121,7 @@ fn Track.follow(edit self, plan: Plan, act: Int, leg: Leg) {
     value: point(it.cell),
   }))
 
-  @colors.push(Key { cue: Cue { act, tick: leg.first().tick }, value: moving_color })
+  @colors.push(Key { cue: Cue { act, tick: leg.first().tick }, value: Status.moving.color })
   @colors.push(Key {
     cue: Cue { act, tick: leg.last().tick },
     value: resting_status(plan, @end).color,
@@ -150,7 +143,7 @@ fn module(played: Show, clock: FilmClock, track: Track) -> Text {
     clock.switch("fill", resting_status(played.acts[0].plan, track.home).color, colors)
   }
 
-  "<use href='#blockbot-module' transform='translate({point(track.end)})' fill='{color}'>{glide}{recolor}</use>"
+  "<use href='#{symbols.module}' transform='translate({point(track.end)})' fill='{color}'>{glide}{recolor}</use>"
 }
 
 const trail_look = "fill='none' stroke='#ffffff' stroke-opacity='0.55' stroke-width='0.14' "
@@ -159,15 +152,13 @@ const trail_look = "fill='none' stroke='#ffffff' stroke-opacity='0.55' stroke-wi
 // The way that a module is about to go, and where it will land.
 fn trail(clock: FilmClock, act: Int, leg: Leg) -> Text {
   points = leg.waypoints.map(waypoint => point(waypoint.cell)).join(" ")
-  content = "<polyline points='{points}' {trail_look}/>{stamp("landing", leg.last().cell)}"
+  content = "<polyline points='{points}' {trail_look}/>{stamp(symbols.landing, leg.last().cell)}"
   clock.display(content, Cue { act, tick: leg.first().tick }, Cue { act, tick: leg.last().tick })
 }
 
-fn stamp(id: Str, cell: Cell) -> Text { "<use href='#blockbot-{id}' x='{cell.x}' y='{cell.y}'/>" }
-
 // An act's target, which stays until the next act begins.
 fn outline(clock: FilmClock, act: Int, target: Set<Cell>) -> Text {
-  goals = target.map(cell => stamp("goal", cell)).join("\n")
+  goals = target.map(cell => stamp(symbols.goal, cell)).join("\n")
   if clock.last_act() == 0 { return goals }
   clock.display(
     goals,
@@ -188,7 +179,7 @@ fn layers(played: Show, clock: FilmClock, scenes: [Scene]) -> Text {
 
   if not played.is_complete() {
     stuck = played.ending()
-    crosses = stuck.target.difference(stuck.occupied).map(cell => stamp("unfilled", cell))
+    crosses = stuck.target.difference(stuck.occupied).map(cell => stamp(symbols.unfilled, cell))
     parts.push(clock.display(crosses.join(""), clock.end()))
   }
 
@@ -225,25 +216,33 @@ fn caption(words: Str, color: Str) -> Text {
   "<text font-size='26' text-anchor='middle' dominant-baseline='central' fill='{color}'>{words}</text>"
 }
 
+data Entry { symbol: Text, fill: Text = "none", label: Text }
+
+fn module_entry(status: Status) -> Entry {
+  Entry { symbol: symbols.module, fill: status.color, label: status.label }
+}
+
 // A key to the colors, centered on the origin.
 fn legend(played: Show) -> Text {
-  var entries: List<(Str, Str, Str)> = [
-    ("module", Status.waiting.color, Status.waiting.label),
-    ("module", moving_color, "moving"),
-    ("module", Status.placed.color, Status.placed.label),
-    ("goal", "none", "target"),
+  var entries: List<Entry> = [
+    module_entry(:waiting),
+    module_entry(:moving),
+    module_entry(:placed),
+    Entry { symbol: symbols.goal, label: "target" },
   ]
 
   if not played.is_complete() {
-    entries.push(("module", Status.stranded.color, Status.stranded.label))
-    entries.push(("unfilled", "none", "unfilled"))
+    entries.push(module_entry(:stranded))
+    entries.push(Entry { symbol: symbols.unfilled, label: "unfilled" })
   }
 
   var parts = List<Text>()
-  for i, (id, color, label) in entries {
+  for i, entry in entries {
     x = legend_spacing * i - legend_spacing * entries.size / 2 + margin
-    parts.push("<use href='#blockbot-{id}' fill='{color}' transform='translate({x} 0) scale(20)'/>")
-    parts.push("<text x='{x + 18}' y='5' font-size='16' fill='{text_color}'>{label}</text>")
+    parts.push(
+      "<use href='#{entry.symbol}' fill='{entry.fill}' transform='translate({x} 0) scale(20)'/>"
+    )
+    parts.push("<text x='{x + 18}' y='5' font-size='16' fill='{text_color}'>{entry.label}</text>")
   }
 
   parts.join("\n")
@@ -258,7 +257,7 @@ pub fn render(played: Show, seconds: F64?) -> Text {
   """
     <svg xmlns='http://www.w3.org/2000/svg' viewBox='0 0 {page_width} {height}' font-family='sans-serif'>
     <title>{report.headline(played)}</title>
-    {definitions}
+    {symbols.definitions}
     <rect width='{page_width}' height='{height}' fill='#111827'/>
     {stage.frame(layers(played, clock, scenes))}
     <g transform='translate({page_width / 2} {header_height / 2})'>
@@ -271,16 +270,3 @@ pub fn render(played: Show, seconds: F64?) -> Text {
 
     """
 }
-
-const definitions = """
-  <defs>
-  <rect id='blockbot-goal' x='-0.38' y='-0.38' width='0.76' height='0.76' rx='0.1' fill='#183d46' stroke='#2a8c82' stroke-width='0.05'/>
-  <rect id='blockbot-landing' x='-0.4' y='-0.4' width='0.8' height='0.8' rx='0.1' fill='none' stroke='#ffffff' stroke-width='0.07'/>
-  <path id='blockbot-unfilled' d='M-0.25,-0.25l0.5,0.5m0,-0.5l-0.5,0.5' stroke='{Status.stranded.color}' stroke-width='0.12' stroke-linecap='round'/>
-  <g id='blockbot-module'>
-  <rect x='-0.485' y='-0.485' width='0.97' height='0.97' rx='0.14'/>
-  <rect x='-0.3' y='-0.3' width='0.6' height='0.6' rx='0.1' fill='#000000' opacity='0.16'/>
-  <circle r='0.09' fill='#ffffff' opacity='0.75'/>
-  </g>
-  </defs>
-  """
