@@ -1,8 +1,11 @@
 // These tests read the motion back from the SVG, and watch it as an audience would.
 import random
 import ./film { Film }
+import ./grid { Cell }
 import ./helpers { cell, double_spiral, random_shape, show_of, show_through, squares }
+import ./plan { Plan }
 import ./planner
+import ./svg/colors { Status, floor_color }
 import ./viewer { Point }
 
 // A module's movement between two of its keys.

@@ -1,6 +1,7 @@
-// The colors that several parts of a film share, and what each of a module's colors means.
+// The film's named colors, and what each of a module's colors means.
 
 pub const text_color = "#cbd5e1"
+pub const floor_color = "#1a2335"
 
 pub table Status | color: Str | label: Str {
   waiting        | "#f6ae3d"  | "out of place"
