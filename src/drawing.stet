@@ -6,24 +6,27 @@ import ./grid { Cell }
 // Some editors and scripts put this at the start of a file, even if it's there already.
 const byte_order_mark = "\u{feff}"
 
-pub type Problem = unknown_mark(Cell) | empty | in_pieces(first: Cell, apart: Cell)
+// A shape, with the name of the file that it was read from.
+pub data Drawing { name: Text, cells: Set<Cell> }
+
+pub type Problem = stray_character(Cell) | empty | in_pieces(first: Cell, apart: Cell)
 
 fn position(cell: Cell) -> Text { "line {cell.y + 1}, column {cell.x + 1}" }
 
 pub fn Problem.message(self) -> Text {
   match self {
-    :unknown_mark(cell) => "{position(cell)}: use # for a module, and . or a space for a gap"
+    :stray_character(cell) => "{position(cell)}: use # for a module, and . or a space for a gap"
     :empty => "there are no modules. Draw each one as #"
     :in_pieces(first, apart) =>
       "the module at {position(apart)} isn't joined edge to edge with the one at {position(first)}"
   }
 }
 
-spec fn after_marks(contents: [u8]) -> [u8] {
+spec fn after_byte_order_marks(contents: [u8]) -> [u8] {
   decreases contents.size
 
   if contents.starts_with(byte_order_mark) {
-    after_marks(contents[byte_order_mark.size..])
+    after_byte_order_marks(contents[byte_order_mark.size..])
   } else {
     contents
   }
@@ -37,17 +40,17 @@ spec fn has_no_stray(body: [u8]) -> Bool {
   every at in 0..body.size { is_allowed(body, at) }
 }
 
-// The files that -o has to leave alone. `parse` and `is_at` each read a file in their own way, and
-// both are held to this.
+// The files that -o has to leave alone. `parse` and `is_readable_drawing` each read a file in their
+// own way, and both are held to this.
 spec fn is_drawing(contents: [u8]) -> Bool {
-  after_marks(contents).has('#') and has_no_stray(after_marks(contents))
+  after_byte_order_marks(contents).has('#') and has_no_stray(after_byte_order_marks(contents))
 }
 
 // What `parse_body` finds in the lines is true of the whole text, line ends and all.
 proof fn read_by_lines(body: [u8]) {
   decreases body.size
   require every line in body.line_list() {
-    every mark in line { mark is '#' | '.' | ' ' }
+    every byte in line { byte is '#' | '.' | ' ' }
   }
 
   claim has_no_stray(body)
@@ -57,12 +60,13 @@ proof fn read_by_lines(body: [u8]) {
   if end < body.size { read_by_lines(body[end + 1..]) }
 }
 
-fn without_leading_marks(text: Str) -> Str {
-  claim result.bytes == after_marks(text.bytes) and not result.starts_with(byte_order_mark)
+fn without_byte_order_marks(text: Str) -> Str {
+  claim result.bytes == after_byte_order_marks(text.bytes)
+    and not result.starts_with(byte_order_mark)
 
   var rest = text
   while rest.strip_prefix(byte_order_mark) is some(after) {
-    invariant after_marks(rest.bytes) == after_marks(text.bytes)
+    invariant after_byte_order_marks(rest.bytes) == after_byte_order_marks(text.bytes)
 
     rest = after
   }
@@ -70,11 +74,11 @@ fn without_leading_marks(text: Str) -> Str {
   rest
 }
 
-// Returns the squares that are marked #, which have to be one piece.
+// Returns the squares that have a #, which have to be one piece.
 pub fn parse(text: Str) -> Set<Cell> {
   claim if succeeds or fails Problem.in_pieces(_, _) { is_drawing(text.bytes) }
 
-  parse_body(without_leading_marks(text))
+  parse_body(without_byte_order_marks(text))
 }
 
 fn parse_body(body: Str) -> Set<Cell> {
@@ -87,13 +91,13 @@ fn parse_body(body: Str) -> Set<Cell> {
   for y, line in lines {
     invariant cells.is_empty() or any done in lines { done.bytes.has('#') }
 
-    for x, mark in line.bytes {
+    for x, byte in line.bytes {
       invariant every done in line.bytes[..x] { done is '#' | '.' | ' ' }
 
-      match mark {
+      match byte {
         '#' => cells.add(Cell { x, y })
         '.' | ' ' => {}
-        else => fail Problem.unknown_mark(Cell { x, y })
+        else => fail Problem.stray_character(Cell { x, y })
       }
     }
   }
@@ -107,7 +111,7 @@ fn parse_body(body: Str) -> Set<Cell> {
 }
 
 // Byte-order marks at the start change neither the squares nor the complaint.
-pub proof fn leading_marks_are_ignored(marked: Str, plain: Str) {
+pub proof fn byte_order_marks_are_ignored(marked: Str, plain: Str) {
   require marked == byte_order_mark + plain
 
   claim if parse(plain) returns cells { parse(marked) returns same and identical(same, cells) }
@@ -115,7 +119,7 @@ pub proof fn leading_marks_are_ignored(marked: Str, plain: Str) {
 }
 
 // Whether this is an ordinary file that can be read, and is a drawing, even one that's in pieces.
-pub fn is_at(path: Path) -> Bool {
+pub fn is_readable_drawing(path: Path) -> Bool {
   claim never uses files except [files.read]
 
   // A drawing is missed only if it isn't an ordinary file, or it couldn't be read.
@@ -129,12 +133,12 @@ pub fn is_at(path: Path) -> Bool {
     }
   }
 
-  (io.stat(path)?.kind == :file and is_drawn(path)) catch _ { false }
+  (io.stat(path)?.kind == :file and scan_finds_drawing(path)) catch _ { false }
 }
 
 // Whether the file has a #, and no character that `parse` refuses. It may be as long as a video, so
 // it's read only as far as the first such character.
-fn is_drawn(path: Path) -> Bool {
+fn scan_finds_drawing(path: Path) -> Bool {
   claim if fails { io.reader failed _ or io.Reader.fill failed _ }
   claim every contents: List<u8> {
     if succeeds and io.holds(path.display(), contents) { result == is_drawing(contents) }
@@ -146,7 +150,8 @@ fn is_drawn(path: Path) -> Bool {
     invariant every contents: List<u8> {
       if io.holds(path.display(), contents) {
         input.position() <= contents.size
-          and after_marks(contents[input.position()..]) == after_marks(contents)
+          and after_byte_order_marks(contents[input.position()..])
+            == after_byte_order_marks(contents)
       }
     }
 
@@ -160,7 +165,7 @@ fn is_drawn(path: Path) -> Bool {
     invariant every contents: List<u8> {
       if io.holds(path.display(), contents) {
         input.position() <= contents.size
-          and after_marks(contents) == contents[start..]
+          and after_byte_order_marks(contents) == contents[start..]
           and has_module == contents[start..input.position()].has('#')
           and every at in 0..input.position() - start { is_allowed(contents[start..], at) }
       }

@@ -11,8 +11,8 @@ test "a file from Windows reads the same" {
 }
 
 test "a drawing that isn't one robot is refused" {
-  expect parse("##\n#x") fails Problem.unknown_mark(cell(1, 1))
-  expect parse("#\t#") fails Problem.unknown_mark(cell(1, 0))
+  expect parse("##\n#x") fails Problem.stray_character(cell(1, 1))
+  expect parse("#\t#") fails Problem.stray_character(cell(1, 0))
   expect parse(each("", "..\n \n")) fails Problem.empty
   expect parse("#.\n.#") fails Problem.in_pieces(cell(0, 0), cell(1, 1))
 }
@@ -22,16 +22,16 @@ test "any text is read or refused" (text: Text) {
   expect cells.size == text.count("#")
 }
 
-type Mark = module | dot | space
+type Square = module | dot | space
 
 test "a drawing is read square for square, and accepted just when it's one piece" (
-  rows: [[Mark; 3]; 3],
+  rows: [[Square; 3]; 3],
 ) {
   var text = "", cells = Set<Cell>()
   for y, row in rows {
-    for x, mark in row {
-      text.add(["#", ".", " "][Int(mark)])
-      if mark == :module { cells.add(cell(x, y)) }
+    for x, square in row {
+      text.add(["#", ".", " "][Int(square)])
+      if square == :module { cells.add(cell(x, y)) }
     }
 
     text.add("\n")
@@ -50,7 +50,7 @@ with Fs, Disk, FileInfo, FileControl = FakeDisk.new()
 
 fn is_kept(contents: [u8]) -> Bool {
   Fs.files["file"] = contents
-  is_at("file")
+  is_readable_drawing("file")
 }
 
 fn is_whole_or_in_pieces(contents: [u8]) -> Bool {

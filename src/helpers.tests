@@ -1,20 +1,21 @@
 // Helpers that the tests share.
 import random
+import ./drawing { Drawing }
 import ./grid { Cell }
 import ./plan { Plan }
-import ./show { Act, Drawing, Settings, Show }
+import ./show { Act, Settings, Show }
 
 // The name and the contents of each file in examples/.
 pub const examples = embed "../examples/"
 
 pub fn cell(x: Int, y: Int) -> Cell { Cell { x, y } }
 
-// The squares marked # in a picture whose rows are separated by slashes.
+// The squares that have a # in a picture whose rows are separated by slashes.
 pub fn squares(picture: Str) -> Set<Cell> {
   var cells = Set<Cell>()
   for y, row in picture.split('/').list() {
-    for x, mark in row.bytes {
-      if mark == '#' { cells.add(Cell { x, y }) }
+    for x, byte in row.bytes {
+      if byte == '#' { cells.add(Cell { x, y }) }
     }
   }
 

@@ -2,9 +2,9 @@
 import cli
 import io
 import system
-import ./drawing
+import ./drawing { Drawing }
 import ./report
-import ./show { Drawing }
+import ./show
 import ./svg
 import ./trimming
 
@@ -49,7 +49,7 @@ claim before io.save_or_print(out, _) {
 
 // Nor does it go to any other drawing, unless that couldn't be read.
 claim before io.save_or_print(out, _) {
-  if out is some(path) { last drawing.is_at(path) returned false }
+  if out is some(path) { last drawing.is_readable_drawing(path) returned false }
 }
 
 claim never uses files except [files.read, io.save_or_print]
@@ -87,7 +87,7 @@ fn check_sizes(start: Drawing, targets: [Drawing]) {
 }
 
 fn refuse_drawing(out: cli.File) {
-  if drawing.is_at(out.path()) {
+  if drawing.is_readable_drawing(out.path()) {
     fail Failure.bad_input("the SVG would replace the drawing {out.text()}")
   }
 }
@@ -113,7 +113,7 @@ fn check_output(out: cli.File) {
 
 fn save(out: cli.File?, picture: Str) {
   // A drawing may have been put there during the planning, so this looks for itself.
-  claim before io.save_or_print(_, _) { out is none or drawing.is_at called }
+  claim before io.save_or_print(_, _) { out is none or drawing.is_readable_drawing called }
 
   if out is some(file) { refuse_drawing(file) }
   io.save_or_print(out?.path(), add => add(picture)) catch e {

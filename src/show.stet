@@ -1,10 +1,8 @@
 // A show takes the robot through several shapes. Each change of shape is an act.
-import ./grid { Cell }
+import ./drawing { Drawing }
 import ./placing { Shift }
 import ./plan { Plan }
 import ./planner
-
-pub data Drawing { name: Text, cells: Set<Cell> }
 
 // A plan, with the names of the drawings that it goes between.
 pub data Act {

@@ -1,8 +1,8 @@
 // Takes away the modules that a drawing has too many of.
 import ./bottlenecks
+import ./drawing { Drawing }
 import ./grid { Cell }
 import ./rules
-import ./show { Drawing }
 
 // How many modules were taken from a drawing.
 pub data Loss { name: Text, modules: Int }
