@@ -3,6 +3,7 @@ import cli
 import io
 import system
 import ./drawing { Drawing }
+import ./drawing_file
 import ./report
 import ./show
 import ./svg
@@ -49,7 +50,7 @@ claim before io.save_or_print(out, _) {
 
 // Nor does it go to any other drawing, unless that couldn't be read.
 claim before io.save_or_print(out, _) {
-  if out is some(path) { last drawing.is_readable_drawing(path) returned false }
+  if out is some(path) { last drawing_file.is_readable_drawing(path) returned false }
 }
 
 claim never uses files except [files.read, io.save_or_print]
@@ -87,7 +88,7 @@ fn check_sizes(start: Drawing, targets: [Drawing]) {
 }
 
 fn refuse_drawing(out: cli.File) {
-  if drawing.is_readable_drawing(out.path()) {
+  if drawing_file.is_readable_drawing(out.path()) {
     fail Failure.bad_input("the SVG would replace the drawing {out.text()}")
   }
 }
@@ -113,7 +114,7 @@ fn check_output(out: cli.File) {
 
 fn save(out: cli.File?, picture: Str) {
   // A drawing may have been put there during the planning, so this looks for itself.
-  claim before io.save_or_print(_, _) { out is none or drawing.is_readable_drawing called }
+  claim before io.save_or_print(_, _) { out is none or drawing_file.is_readable_drawing called }
 
   if out is some(file) { refuse_drawing(file) }
   io.save_or_print(out?.path(), add => add(picture)) catch e {
