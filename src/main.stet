@@ -4,6 +4,7 @@ import io
 import system
 import ./drawing { Drawing }
 import ./drawing_file
+import ./output
 import ./report
 import ./show
 import ./svg
@@ -35,10 +36,10 @@ Options is cli.Cli {
   loops as "--loop"
 }
 
-type Failure = bad_input(Text) | output_lost(Text)
+type BadInput { message: Text }
 
 // The SVG goes where it was asked for, and to a file only once that's found to be none of the
-// drawings.
+// drawings. output.stet has the checks that make this so.
 claim before io.save_or_print(out, _) {
   last cli.read<Options>(_, _, _, _, _) returned options
     and identical(out, options.out?.path())
@@ -55,71 +56,28 @@ claim before io.save_or_print(out, _) {
 
 claim never uses files except [files.read, io.save_or_print]
 
-fn read_drawing(file: cli.File, out: cli.File?) -> Drawing {
-  claim if succeeds and out is some(output) {
-    io.is_same_file(file.path(), output.path()) returned false
+// Reads one of the show's drawings, and fails if -o names the same file.
+fn read_unless_output(file: cli.File, out: cli.File?) -> Drawing {
+  claim if succeeds and out is some(other) {
+    io.is_same_file(file.path(), other.path()) returned false
   }
 
-  text = io.read_text(file.path()) catch e { fail Failure.bad_input(e.unquoted()) }
-  if out is some(output) {
-    is_same = io.is_same_file(file.path(), output.path()) catch e {
-      fail Failure.output_lost(e.unquoted())
-    }
-
-    if is_same {
-      fail Failure.bad_input("the SVG would replace the drawing {file.text()}")
-    }
-  }
-
-  cells = drawing.parse(text) catch e { fail Failure.bad_input("{file.text()}: {e.message()}") }
+  text = io.read_text(file.path()) catch e { fail BadInput { message: e.unquoted() } }
+  if out is some(other) { output.check_against_input(other, file) }
+  cells = drawing.parse(text) catch e { fail BadInput { message: "{file.text()}: {e.message()}" } }
   Drawing { name: file.text(), cells }
 }
 
 fn check_sizes(start: Drawing, targets: [Drawing]) {
   size = start.cells.size
   other = targets.first_where(target => target.cells.size != size) else return
-  fail Failure.bad_input(
-    if targets.size == 1 {
-      "the start has {size.with_noun("module", "modules")}, but the target has {other.cells.size}"
-    } else {
-      "{other.name} has {other.cells.size.with_noun("module", "modules")}, but the start has {size}"
-    }
-  )
-}
-
-fn refuse_drawing(out: cli.File) {
-  if drawing_file.is_readable_drawing(out.path()) {
-    fail Failure.bad_input("the SVG would replace the drawing {out.text()}")
+  message = if targets.size == 1 {
+    "the start has {size.with_noun("module", "modules")}, but the target has {other.cells.size}"
+  } else {
+    "{other.name} has {other.cells.size.with_noun("module", "modules")}, but the start has {size}"
   }
-}
 
-type Abandoned {}
-
-// Refuses a drawing, a folder, or a name in a folder that's missing.
-fn check_output(out: cli.File) {
-  claim io.save_or_print never returned _
-
-  refuse_drawing(out)
-
-  // A save that's begun and abandoned leaves nothing behind, and fails just as the real one would.
-  // It isn't tried on a pipe, whose reader would take that for the end.
-  {
-    if io.stat(out.path())?.kind is none | some(:folder) {
-      io.save_or_print(out.path(), _ => fail Abandoned {})
-    }
-  } catch e {
-    if e is io.Error(error) { fail Failure.output_lost(error.unquoted()) }
-  }
-}
-
-fn save(out: cli.File?, picture: Str) {
-  // A drawing may have been put there during the planning, so this looks for itself.
-  claim before io.save_or_print(_, _) { out is none or drawing_file.is_readable_drawing called }
-
-  if out is some(file) { refuse_drawing(file) }
-  io.save_or_print(out?.path(), add => add(picture)) catch e {
-    fail Failure.output_lost(e.unquoted())
-  }
+  fail BadInput { message }
 }
 
 // Returns 0 for a complete show, and 1 for one that got stuck.
@@ -127,12 +85,12 @@ fn run(options: Options) -> u8 {
   // There's one show, through the drawings in the order that they were given.
   claim show.make.calls.size <= 1
   claim before trimming.fit(start, targets) {
-    (any read_drawing(file, _) returned shape {
+    (any read_unless_output(file, _) returned shape {
       identical(file, options.start) and identical(shape, start)
     })
       and targets.size == options.targets.size
       and every i in 0..targets.size {
-        any read_drawing(file, _) returned shape {
+        any read_unless_output(file, _) returned shape {
           identical(file, options.targets[i]) and identical(shape, targets[i])
         }
       }
@@ -140,7 +98,7 @@ fn run(options: Options) -> u8 {
 
   // Nobody waits for trimming or planning before -o has been checked.
   claim before trimming.fit(_, _) {
-    if options.out is some(file) { check_output(file) returned _ }
+    if options.out is some(file) { output.check_before_planning(file) returned _ }
   }
 
   // Without --trim, there's nothing to trim.
@@ -175,14 +133,14 @@ fn run(options: Options) -> u8 {
       and result == if made.is_complete() { 0 } else { 1 }
   }
 
-  start = read_drawing(options.start, options.out)
-  targets = options.targets.map(file => read_drawing(file, options.out))
+  start = read_unless_output(options.start, options.out)
+  targets = options.targets.map(file => read_unless_output(file, options.out))
   prove if options.out?.path() is some(path) {
     every target in options.targets { io.is_same_file(target.path(), path) returned false }
   }
 
   if not options.trim { check_sizes(start, targets) }
-  if options.out is some(file) { check_output(file) }
+  if options.out is some(file) { output.check_before_planning(file) }
   fitted = trimming.fit(start, targets)
 
   settings = show.Settings {
@@ -192,7 +150,7 @@ fn run(options: Options) -> u8 {
   }
 
   played = show.make(fitted.start, fitted.targets, settings)
-  save(options.out, svg.render(played, options.seconds.map(seconds => F64(seconds))))
+  output.save(options.out, svg.render(played, options.seconds.map(seconds => F64(seconds))))
   io.print_error(report.summary(played, fitted.losses))
   if played.is_complete() { 0 } else { 1 }
 }
@@ -208,8 +166,10 @@ fn main() -> u8 {
   options = cli.read<Options>("blockbot") catch e { return cli.report(e) }
   run(options) catch failure {
     match failure {
-      :bad_input(message) => report_error(2, message)
-      :output_lost(message) => report_error(3, "couldn't write the SVG: {message}")
+      BadInput(bad) => report_error(2, bad.message)
+      output.Problem(:would_replace_drawing(name)) =>
+        report_error(2, "the SVG would replace the drawing {name}")
+      output.Problem(:unwritable(reason)) => report_error(3, "couldn't write the SVG: {reason}")
     }
   }
 }

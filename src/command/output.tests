@@ -70,6 +70,15 @@ test "one of the show's drawings is refused as it's read, under the show's name"
   })
 }
 
+test "one of the show's drawings is kept even if it has a mistake in it" with scenarios {
+  with_tool(() => {
+    write_file("typo.txt", "##x\n")
+    expect run_command("bar.txt typo.txt -o typo.txt")
+      == refusal("the SVG would replace the drawing typo.txt")
+    expect read_file("typo.txt") == "##x\n"
+  })
+}
+
 test "a drawing outside the show is refused under the name that -o gives it" with scenarios {
   (name, contents) = each(
     ("tower.txt", "#\n#\n#\n"),
@@ -148,6 +157,20 @@ test "an -o that can't work is refused with no wait, and nothing is created" wit
     expect run_command("{arguments} -o {name}")
       == CommandResult { exit_code: 3, stderr: "blockbot: couldn't write the SVG: {problem}\n" }
     expect disk_contents() == before
+  })
+}
+
+test "a save that fails after the planning exits with 3, and prints no summary" with scenarios {
+  with_tool(() => {
+    write_file("plan.svg", "older")
+    scenarios.main_host().edit_disk(disk => { disk.free_bytes = 0 })
+    expect run_command("{each("bar.txt hook.txt", "dot.txt next.txt")} -o plan.svg")
+      == CommandResult {
+        exit_code: 3,
+        stderr: "blockbot: couldn't write the SVG: plan.svg: the disk is full\n",
+      }
+
+    expect read_file("plan.svg") == "older"
   })
 }
 
