@@ -50,14 +50,8 @@ pub fn make(start: Drawing, targets: [Drawing], settings: Settings = Settings {}
   require not targets.is_empty()
   claim result.length == targets.size + if settings.loops { 1 } else { 0 }
   claim result.acts[0].plan.start == start.cells
-
-  // The acts aim for the targets in order, and then for the start's own squares.
   claim every i in 0..result.acts.size {
-    if i < targets.size {
-      aims_for(result.acts[i], targets[i], settings.places)
-    } else {
-      aims_for(result.acts[i], start, is_placed: false)
-    }
+    aims_as_asked(result.acts[i], i, start, targets, settings.places)
   }
 
   length = targets.size + if settings.loops { 1 } else { 0 }
@@ -68,11 +62,7 @@ pub fn make(start: Drawing, targets: [Drawing], settings: Settings = Settings {}
     invariant if i > 0 { acts[0].plan.start == start.cells }
     invariant every done in 1..i { acts[done].plan.start == acts[done - 1].plan.occupied }
     invariant every done in 0..i {
-      if done < targets.size {
-        aims_for(acts[done], targets[done], settings.places)
-      } else {
-        aims_for(acts[done], start, is_placed: false)
-      }
+      aims_as_asked(acts[done], done, start, targets, settings.places)
     }
 
     act = if i < targets.size {
@@ -100,6 +90,15 @@ fn plan_act(from: Drawing, to: Drawing, places: Bool, may_unwind: Bool) -> Act {
     Act { from: from.name, to: to.name, plan: place.plan, shift: place.shift }
   } else {
     Act { from: from.name, to: to.name, plan: planner.make(from.cells, to.cells, may_unwind) }
+  }
+}
+
+// The acts aim for the targets in order, and then the loop's act for the start's own squares.
+spec fn aims_as_asked(act: Act, i: Int, start: Drawing, targets: [Drawing], places: Bool) -> Bool {
+  if i < targets.size {
+    aims_for(act, targets[i], places)
+  } else {
+    aims_for(act, start, is_placed: false)
   }
 }
 
