@@ -127,4 +127,7 @@ pub fn Plan.is_complete(self) -> Bool {
   @occupied == @target
 }
 
+// The target's squares that have no module after the last trip.
+pub fn Plan.unfilled(self) -> Set<Cell> { @target.difference(@occupied) }
+
 pub fn Plan.move_count(self) -> Int { @trips.sum(trip => trip.size - 1) }

@@ -22,7 +22,7 @@ pub fn headline(played: Show) -> Text {
   )
 
   if played.is_complete() { return "Complete: {moves}" }
-  unfilled = played.ending().target.difference(played.ending().occupied).size
+  unfilled = played.ending().unfilled().size
   "Stuck after {moves}, with {unfilled.with_noun("square", "squares")} unfilled"
 }
 

@@ -17,6 +17,6 @@ pub fn outline(clock: FilmClock, act: Int, target: Set<Cell>) -> Text {
 
 // Crosses out the squares that a stuck act left unfilled, once the show is over.
 pub fn crosses(clock: FilmClock, stuck: Plan) -> Text {
-  stamps = stuck.target.difference(stuck.occupied).map(cell => stamp(symbols.unfilled, cell))
+  stamps = stuck.unfilled().map(cell => stamp(symbols.unfilled, cell))
   clock.display(stamps.join(""), clock.end())
 }
