@@ -5,7 +5,11 @@ import ./plan { Plan, Trip }
 import ./shortcut
 import ./unwinder
 
-// Returns a complete plan, or else one that goes as far as building from the start does.
+// Tries four ways in turn, and takes the first that gives a plan:
+// 1. The best plan of at most two moves.
+// 2. Building one shape from the other, in whichever direction finishes in fewer moves.
+// 3. If it may, the same after unwinding the shapes.
+// 4. Building from the start as far as that goes. Only this one gives a plan that's stuck.
 pub fn make(start: Set<Cell>, target: Set<Cell>, may_unwind: Bool = true) -> Plan {
   claim result.start == start and result.target == target
 

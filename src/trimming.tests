@@ -32,7 +32,8 @@ test "a module that was passed over goes as soon as it's free" {
   expect trimmed(squares("#####/#...#/##.##"), 9) == squares("#####/#...#/##")
 }
 
-// The ticket's rule, by comparing pairs of modules.
+// Whether a is trimmed before b: the farthest from the mean goes first, and ties go to the lowest,
+// then the rightmost. It compares pairs of modules, so as to share nothing with `farthest_first`.
 fn goes_before(a: Cell, b: Cell, drawn: Set<Cell>) -> Bool {
   // This is how much more the squared distances to all the modules add up to from a than from b,
   // which is positive just if a is farther from their mean.
@@ -57,7 +58,7 @@ fn without_first(kept: Set<Cell>, choices: Set<Cell>, drawn: Set<Cell>) -> Set<C
 
 type RobotSize = Int where 1 <= it <= 24
 
-test "at every size, what's left is one piece, and is the ticket's shape if that is" (
+test "at every size, what's left is one piece, and is the nearest modules if they're one piece" (
   seed: u32,
   size: RobotSize,
   is_thin: Bool,
