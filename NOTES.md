@@ -48,7 +48,6 @@ These are the ones that neither SPEC.md nor README.md gives.
   squares, the reason and the map that a stuck show gives are that act's.
 
 ### The summary
-- The summary and the map go to standard error, so standard output holds only the SVG.
 - With `--place`, or if several acts were asked for, there's a line for each act that's played, even
   if only the first is. A shift appears only with `--place`, and never for the act that `--loop` adds.
 - A trimmed drawing is named even if the show is stuck before it. Names are compared as they're
