@@ -2,10 +2,10 @@
 //
 // The file that -o names is checked at three times:
 // 1. `check_against_input`, as each of the show's drawings is read. This asks whether the two are
-//    the same file, whatever it holds, so it also saves a drawing that has a mistake in it.
+//    the same file, whatever it holds, so it also protects a drawing that has a mistake in it.
 // 2. `check_before_planning`, once the drawings are found to be good. This looks at what the file
-//    holds, which saves the drawings outside the show. It also finds a name that can't be saved to,
-//    since the planning can take minutes and would be lost.
+//    holds, which protects the drawings outside the show. It also finds a name that can't be saved
+//    to, since the planning can take minutes and would be lost.
 // 3. `save`, which looks at what the file holds again, since a drawing may have been put there
 //    during the planning.
 import cli
